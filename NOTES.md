@@ -1,0 +1,20 @@
+# Notes
+
+## Open questions
+- **When do jars of different sizes fit together?** The spec gives only how many of each size the
+  canner holds. Here a jar takes 1/N of a canner that holds N of its size, and a load fits if its
+  jars add up to no more than the whole. That goes by counts and not by shapes, so a nearly full
+  mixed load may not go onto a real rack. The alternative is never to mix sizes, at the cost of
+  more loads.
+- **What if the tables give two answers for one jar?** It's refused. Taking the longer time would be
+  a guess about which row is the mistake.
+
+## Rules that must always hold
+1. No jar gets a guessed setting. Its method, time and pressure come from a table row for its fruit,
+   pack style and size, at my altitude.
+2. A jar is refused, with a reason, if the tables don't cover it, if they disagree about it, or if
+   the canner doesn't hold its size. No other jar is refused.
+3. Jars share a load only when their adjusted settings match exactly.
+4. Every load fits in my canner, and none is empty.
+5. Every jar ends up in exactly one load or among the refusals.
+6. A mistake in my files or options stops the run. It never turns into a plan.
