@@ -1,0 +1,10 @@
+// The jars that are to be processed.
+
+// All that a table needs to know about a jar. The pack style is a name, as the others are, so that
+// a jar packed in some unknown way is refused by itself and doesn't stop the whole plan.
+pub data Kind { fruit: Text, pack: Text, size: Text }
+
+pub type Count = Int where it >= 1, "must be at least 1"
+
+// Some jars of one kind.
+pub data Jars { kind: Kind, count: Count }

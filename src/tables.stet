@@ -1,0 +1,125 @@
+// Process tables, and what they say about one kind of jar.
+import ./altitude { Altitude, Band, is_in_band }
+import ./jars { Kind }
+
+// The two gauges are separate methods, because tables give them different pressures.
+pub table Method | label: Str       | uses_pressure: Bool {
+  water_bath     | "water-bath"     | false
+  steam          | "steam"          | false
+  dial_gauge     | "dial-gauge"     | true
+  weighted_gauge | "weighted-gauge" | true
+}
+
+pub table PressureUnit | symbol: Str {
+  psi                  | "psi"
+  kpa                  | "kPa"
+}
+
+pub type PressureAmount = Decimal(2)
+
+// A pressure stays in its table's unit, since converting it would round it.
+pub data Pressure { amount: PressureAmount, unit: PressureUnit }
+
+// What the canner is set to, after any adjustment for altitude.
+pub data Settings { method: Method, pressure: Pressure?, minutes: Int }
+
+// One tested process, for one band of altitudes.
+pub data Row {
+  kind: Kind,
+  band: Band,
+  method: Method,
+  pressure: Pressure?,
+  minutes: u32,
+  added_minutes: u32,
+  origin: Text,  // The row's file and line, for messages.
+}
+
+// What's the same for all of the day's jars. With no method, rows of every method count.
+pub data Conditions { altitude: Altitude, method: Method? = none }
+
+// Why the tables give no settings for a jar.
+pub type Gap =
+  | fruit
+  | pack
+  | size
+  | method(Method)
+  | altitude(Altitude)
+  | several_methods(Method, Method)
+  | disagreement(Text, Text)  // The origins of two rows.
+
+pub type Answer = covered(Settings) | uncovered(Gap)
+
+pub spec fn covers(row: Row, kind: Kind, conditions: Conditions) -> Bool {
+  row.kind == kind
+    and is_in_band(conditions.altitude, row.band)
+    and (conditions.method is none or conditions.method == row.method)
+}
+
+pub spec fn gives(row: Row, settings: Settings) -> Bool {
+  settings.method == row.method
+    and settings.pressure == row.pressure
+    and settings.minutes == Int(row.minutes) + Int(row.added_minutes)
+}
+
+spec fn agree(a: Row, b: Row) -> Bool {
+  a.method == b.method
+    and a.pressure == b.pressure
+    and Int(a.minutes) + Int(a.added_minutes) == Int(b.minutes) + Int(b.added_minutes)
+}
+
+// Some row covers the jar, and every row that does gives these settings.
+pub spec fn is_tested(rows: [Row], kind: Kind, conditions: Conditions, settings: Settings) -> Bool {
+  (any row in rows { covers(row, kind, conditions) }) and every row in rows {
+    if covers(row, kind, conditions) { gives(row, settings) }
+  }
+}
+
+// No row covers the jar, or two that do disagree.
+pub spec fn needs_a_guess(rows: [Row], kind: Kind, conditions: Conditions) -> Bool {
+  (every row in rows { not covers(row, kind, conditions) }) or any a in rows {
+    any b in rows {
+      covers(a, kind, conditions) and covers(b, kind, conditions) and not agree(a, b)
+    }
+  }
+}
+
+pub fn look_up(rows: [Row], kind: Kind, conditions: Conditions) -> Answer {
+  claim if result is :covered(settings) { is_tested(rows, kind, conditions, settings) }
+  claim if result is :uncovered(_) { needs_a_guess(rows, kind, conditions) }
+
+  first = rows.first_where(row => row.applies_to(kind, conditions))
+    else return :uncovered(first_missing(rows, kind, conditions))
+  settings = first.settings()
+  other = rows.first_where(row => row.applies_to(kind, conditions) and row.settings() != settings)
+    else return :covered(settings)
+
+  if other.method != first.method {
+    return :uncovered(:several_methods(first.method, other.method))
+  }
+
+  :uncovered(:disagreement(first.origin, other.origin))
+}
+
+fn Row.applies_to(self, kind: Kind, conditions: Conditions) -> Bool {
+  @kind == kind and @band.has(conditions.altitude) and (conditions.method else @method) == @method
+}
+
+fn Row.settings(self) -> Settings {
+  Settings { method: @method, pressure: @pressure, minutes: Int(@minutes) + Int(@added_minutes) }
+}
+
+// Given a jar that no row covers, finds the first thing about it that the tables lack.
+fn first_missing(rows: [Row], kind: Kind, conditions: Conditions) -> Gap {
+  if not rows.any(row => row.kind.fruit == kind.fruit) { return :fruit }
+  if not rows.any(row => row.kind.fruit == kind.fruit and row.kind.pack == kind.pack) {
+    return :pack
+  }
+
+  if not rows.any(row => row.kind == kind) { return :size }
+  if conditions.method is some(method)
+      and not rows.any(row => row.kind == kind and row.method == method) {
+    return :method(method)
+  }
+
+  :altitude(conditions.altitude)
+}
