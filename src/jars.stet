@@ -8,3 +8,7 @@ pub type Count = Int where it >= 1, "must be at least 1"
 
 // Some jars of one kind.
 pub data Jars { kind: Kind, count: Count }
+
+pub spec fn count_of(kind: Kind, list: [Jars]) -> Int {
+  list.sum(jars => if jars.kind == kind { jars.count } else { 0 })
+}
