@@ -22,6 +22,11 @@ pub fn pack(canner: Canner, group: [Jars]) -> List<Rack> {
   proved require every jars in group { canner.holds.has(jars.kind.size) }
   claim every rack in result { rack.contents.size > 0 and fits(canner, rack.contents) }
   claim every kind: Kind { count_racked(kind, result) == count_of(kind, group) }
+  claim every rack in result {
+    every jars in rack.contents {
+      any given in group { given.kind == jars.kind }
+    }
+  }
 
   largest_first = group.sorted_by(jars => canner.holds.get(jars.kind.size) else 0)
   var racks = List<Rack>(), first_open = 0, previous_share = 0
