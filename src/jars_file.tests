@@ -1,0 +1,53 @@
+const header = "fruit,pack,size,count\n"
+
+fn pints(count: Count, fruit: Str, pack: Str) -> Jars {
+  Jars { kind: Kind { fruit, pack, size: "pint" }, count }
+}
+
+fn mistake(text: Str) -> Text {
+  _ = read(text) catch e { return "{e.line}: {e.message}" }
+  "no mistake"
+}
+
+test "reads a file as a spreadsheet saves it" {
+  text =
+    "\u{feff}Count, Size ,Fruit,Pack,Note,\r\n3,Pint,\"Plums, whole\",RAW,for Ann,\r\n,,,,,\r\n"
+  expect read(text) == [pints(3, "plums, whole", "raw")]
+  expect read(header).is_empty()
+}
+
+test "lines for the same kind of jar are added together" {
+  expect read(header + "star plums,hot,pint,2\nfigs,raw,pint,1\nStar  Plums,preheated,pint,3")
+    == [pints(5, "star plums", "hot"), pints(1, "figs", "raw")]
+}
+
+test "an unknown pack style is kept, to be refused later" {
+  expect read(header + "figs,dry,pint,1") == [pints(1, "figs", "dry")]
+}
+
+test "a count is a whole number, 1 or more" {
+  count = each("0", "-1", "2.5", "six", "9223372036854775808")
+  expect mistake("{header}\nfigs,raw,pint,{count}")
+    == "3: count must be a whole number, 1 or more, not \"{count}\""
+}
+
+test "a total that overflows is a mistake" {
+  expect mistake(header + "figs,raw,pint,9223372036854775807\nfigs,hot,pint,1")
+    == "3: there are too many jars to count"
+}
+
+test "mistakes in the header" {
+  expect mistake("") == "1: the header has no \"fruit\" column"
+  expect mistake("fruit,pack,size\n") == "1: the header has no \"count\" column"
+  expect mistake("fruit,pack,size,count,cut\n") == "1: unknown column \"cut\""
+  expect mistake("fruit,pack,size,count,Count\n") == "1: two columns have the same name"
+}
+
+test "mistakes in a row" {
+  expect mistake(header + "figs,,pint,1") == "2: pack is blank"
+  expect mistake(header + "figs,raw,pint").starts_with("2: ")
+  expect mistake(header + "\"a\nb\",raw,pint,1")
+    == "2: fruit must be a name on one line, not \"a\nb\""
+  expect mistake("fruit,pack,size,count,\nfigs,raw,pint,1,5")
+    == "2: \"5\" is in a column that has no name"
+}
