@@ -10,6 +10,13 @@ pub table Method | label: Str       | uses_pressure: Bool {
   weighted_gauge | "weighted-gauge" | true
 }
 
+pub const method_names: Text = "one of " + Method.all.map(method => method.label).join(", ")
+
+pub fn Method.read(text: Str) -> Method? {
+  label = text.lower_ascii().replace(" ", "-")
+  Method.all.first_where(method => method.label == label)
+}
+
 pub table PressureUnit | symbol: Str {
   psi                  | "psi"
   kpa                  | "kPa"

@@ -1,0 +1,68 @@
+import ./altitude { Altitude }
+import ./jars { Kind }
+
+const header = "fruit,pack,size,method,altitude,minutes,add_minutes,pressure\n"
+
+fn mistake(row: Str) -> Text {
+  _ = read(header + row, "t.csv") catch e { return "{e.line}: {e.message}" }
+  "no mistake"
+}
+
+test "each cell goes to its own field" {
+  row = Row {
+    kind: Kind { fruit: "figs", pack: "hot", size: "pint" },
+    band: :above(Altitude { amount: 300, unit: :meters }),
+    method: :dial_gauge,
+    pressure: Pressure { amount: 12.5, unit: :psi },
+    minutes: 8,
+    added_minutes: 2,
+    origin: "t.csv:2",
+  }
+
+  expect read(header + "Figs,preheated,pint,Dial gauge,above 300 m,8,+2,12.5 PSI", "t.csv") == [row]
+}
+
+test "the adjustment columns can be left out" {
+  rows = read("fruit,pack,size,method,altitude,minutes\nfigs,raw,pint,steam,0-9 ft,20", "t.csv")
+  expect rows.map(row => (row.minutes, row.added_minutes, row.pressure)) == [(20, 0, none)]
+}
+
+test "a misspelled adjustment column isn't passed over" {
+  expect read(header.replace("add_minutes", "add_minute"), "t.csv") fails sheet.Mistake {
+    line: 1,
+    message: "unknown column \"add_minute\"",
+  }
+}
+
+test "a row needs a known pack style, a known method and a clear band" {
+  expect mistake("figs,dry,pint,steam,0-9 ft,20,,")
+    == "2: pack must be raw, hot or preheated, not \"dry\""
+  expect mistake("figs,raw,pint,oven,0-9 ft,20,,")
+    == "2: method must be one of water-bath, steam, dial-gauge, weighted-gauge, not \"oven\""
+  expect mistake("figs,raw,pint,steam,,20,,") == "2: altitude is blank"
+  expect mistake("figs,raw,pint,steam,0-1000,20,,").starts_with("2: altitude must be like")
+}
+
+test "a row needs a time, which an adjustment can't shorten" {
+  expect mistake("figs,raw,pint,steam,0-9 ft,,5,") == "2: minutes is blank"
+  expect mistake("figs,raw,pint,steam,0-9 ft,0,5,") == "2: minutes must be 1 or more"
+  bad = each("-5", "7.5", "10-15", "4294967296")
+  expect mistake("figs,raw,pint,steam,0-9 ft,{bad},,")
+    == "2: minutes must be a whole number of minutes, not \"{bad}\""
+  expect mistake("figs,raw,pint,steam,0-9 ft,20,{bad},")
+    == "2: add_minutes must be a whole number of minutes, not \"{bad}\""
+}
+
+test "a pressure goes with a pressure method, and only with one" {
+  expect mistake("figs,raw,pint,weighted-gauge,0-9 ft,8,,") == "2: pressure is blank"
+  expect mistake("figs,raw,pint,water-bath,0-9 ft,8,,5 psi")
+    == "2: a water-bath row can't have a pressure"
+}
+
+test "a pressure is positive, has a unit and is never rounded" {
+  expect mistake("figs,raw,pint,dial-gauge,0-9 ft,8,,{each("0", "-5")} kPa")
+    == "2: pressure must be more than 0"
+  bad = each("11", "psi", "1 bar", "10.004 psi")
+  expect mistake("figs,raw,pint,dial-gauge,0-9 ft,8,,{bad}")
+    == "2: pressure must be like \"11 psi\" or \"76 kPa\", not \"{bad}\""
+}
