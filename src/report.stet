@@ -1,0 +1,57 @@
+// Writes a plan for a person to follow.
+import ./altitude { Altitude }
+import ./jars { Jars, Kind }
+import ./planner { Plan, Reason }
+import ./tables { Gap, Settings }
+
+pub fn write(plan: Plan, altitude: Altitude) -> Text {
+  loaded = plan.loads.sum(load => load.contents.sum(jars => jars.count))
+  refused = plan.refusals.sum(refusal => refusal.jars.count)
+  var text = "{loaded.with_noun("jar", "jars")} in {plan.loads.size.with_noun("load", "loads")}"
+  text.add(", {refused.with_commas()} refused.\n")
+  if loaded > 0 {
+    text.add("Times and pressures are already adjusted for {altitude}.\n")
+  }
+
+  for at, load in plan.loads {
+    text.add("\nLoad {at + 1}: {describe_settings(load.settings)}\n")
+    for jars in load.contents { text.add("  {describe_jars(jars)}\n") }
+  }
+
+  if refused > 0 { text.add("\nRefused, and not in any load:\n") }
+  for refusal in plan.refusals {
+    text.add("  {describe_jars(refusal.jars)}: {explain(refusal.reason, refusal.jars.kind)}\n")
+  }
+
+  text
+}
+
+fn describe_settings(settings: Settings) -> Text {
+  time = settings.minutes.with_noun("minute", "minutes")
+  pressure = settings.pressure else return "{settings.method.label} for {time}"
+  amount = pressure.amount.text().without_trailing_zeros()
+  "{settings.method.label} at {amount} {pressure.unit.symbol} for {time}"
+}
+
+fn describe_jars(jars: Jars) -> Text {
+  "{jars.count} x {jars.kind.size}, {jars.kind.fruit}, {jars.kind.pack} pack"
+}
+
+fn explain(reason: Reason, kind: Kind) -> Text {
+  match reason {
+    :not_in_tables(gap) => explain_gap(gap, kind)
+    :not_in_canner => "--holds doesn't say how many {kind.size} jars the canner holds"
+  }
+}
+
+fn explain_gap(gap: Gap, kind: Kind) -> Text {
+  match gap {
+    :fruit => "the tables don't cover this fruit"
+    :pack => "the tables don't cover {kind.pack} pack for this fruit"
+    :size => "the tables don't cover {kind.size} jars for this fruit and pack"
+    :method(method) => "the tables have no {method.label} process for these jars"
+    :altitude(altitude) => "the tables don't cover these jars at {altitude}"
+    :several_methods(a, b) => "the tables give {a.label} and {b.label}, so choose with --method"
+    :disagreement(a, b) => "the rows at {a} and {b} give different settings"
+  }
+}

@@ -1,0 +1,54 @@
+import ./planner { Load, Refusal }
+import ./tables { Pressure }
+
+const home = Altitude { amount: 2500, unit: :feet }
+const figs = Jars { kind: Kind { fruit: "figs", pack: "raw", size: "pint" }, count: 1 }
+const boil = Settings { method: :water_bath, pressure: none, minutes: 25 }
+
+test "an empty plan" {
+  expect write(Plan { loads: [], refusals: [] }, home) == "0 jars in 0 loads, 0 refused.\n"
+}
+
+test "loads come first, and then refusals" {
+  plums = Jars { kind: Kind { fruit: "plums", pack: "hot", size: "quart" }, count: 4 }
+  loads: List<Load> = [Load { settings: boil, contents: [plums, figs] }]
+  refusals: List<Refusal> = [Refusal { jars: Jars { ..figs, count: 2 }, reason: :not_in_canner }]
+  expect write(Plan { loads, refusals }, home) == """
+    5 jars in 1 load, 2 refused.
+    Times and pressures are already adjusted for 2500 ft.
+
+    Load 1: water-bath for 25 minutes
+      4 x quart, plums, hot pack
+      1 x pint, figs, raw pack
+
+    Refused, and not in any load:
+      2 x pint, figs, raw pack: --holds doesn't say how many pint jars the canner holds
+
+    """
+}
+
+test "a pressure keeps its digits and its unit" {
+  (pressure, shown) = each(
+    (Pressure { amount: 10, unit: :psi }, "10 psi"),
+    (Pressure { amount: 12.5, unit: :psi }, "12.5 psi"),
+    (Pressure { amount: 100.05, unit: :kpa }, "100.05 kPa"),
+  )
+  expect describe_settings(Settings { method: :dial_gauge, pressure, minutes: 10 })
+    == "dial-gauge at {shown} for 10 minutes"
+}
+
+test "each gap in the tables has its own reason" {
+  (gap, reason) = each(
+    (Gap.fruit, "the tables don't cover this fruit"),
+    (Gap.pack, "the tables don't cover raw pack for this fruit"),
+    (Gap.size, "the tables don't cover pint jars for this fruit and pack"),
+    (Gap.method(:steam), "the tables have no steam process for these jars"),
+    (Gap.altitude(home), "the tables don't cover these jars at 2500 ft"),
+    (Gap.disagreement("a:2", "b:7"), "the rows at a:2 and b:7 give different settings"),
+    (
+      Gap.several_methods(:steam, :dial_gauge),
+      "the tables give steam and dial-gauge, so choose with --method",
+    ),
+  )
+  expect explain(:not_in_tables(gap), figs.kind) == reason
+}
