@@ -1,0 +1,43 @@
+#!/bin/sh
+# Plans a million jars of 10,000 kinds from 30,000 table rows, and checks the printed plan: each
+# jar's time, each load's fit, and that every jar is there once.
+set -eu
+
+awk 'BEGIN {
+  print "fruit,pack,size,method,altitude,minutes,add_minutes" > "tables.csv"
+  print "fruit,pack,size,count" > "jars.csv"
+  for (fruit = 0; fruit < 5000; fruit++) for (big = 0; big < 2; big++) {
+    kind = "f" fruit ",hot," (big ? "quart" : "pint")
+    minutes = 10 + fruit % 7 + big
+    print kind ",water-bath,0-1000 ft," minutes ",0" > "tables.csv"
+    print kind ",water-bath," (fruit % 10 ? "1001" : "2501") "-3000 ft," minutes ",5" > "tables.csv"
+    print kind ",water-bath,above 3000 ft," minutes ",10" > "tables.csv"
+    print kind ",100" > "jars.csv"
+  }
+}'
+
+code=0
+"$PROGRAM" jars.csv --table tables.csv --altitude 2500ft --holds quart=7 --holds pint=9 > out ||
+  code=$?
+[ "$code" = 1 ]
+
+awk '
+  function fail(why) { print "line " NR ": " why; failed = 1; exit }
+  /^Load/ { minutes = $5; used = 0 }
+  /^Refused/ { refusing = 1 }
+  /^  / {
+    fruit = substr($4, 2) + 0
+    big = ($3 == "quart,")
+    seen[$3 $4] += $1
+    if (refusing + 0 != (fruit % 10 == 0)) fail("wrongly loaded or refused")
+    if (refusing) next
+    if (minutes != 15 + fruit % 7 + big) fail("wrong time")
+    used += $1 * (big ? 9 : 7)
+    if (used > 63) fail("too full")
+  }
+  END {
+    for (kind in seen) whole += (seen[kind] == 100)
+    if (!failed && whole != 10000) { print "jars were lost or repeated"; failed = 1 }
+    exit failed
+  }
+' out
