@@ -13,6 +13,9 @@ pub fn Canner.new() -> Canner { Canner { holds: Map(), parts: 1 } }
 
 pub fn Canner.add_size(edit self, size: Str, count: Count) {
   claim if succeeds { @holds.get(size) == count }
+  claim every other: Text {
+    other == size or @holds.get(other) == (old @holds).get(other)
+  }
 
   if @holds.has(size) { fail CannerError.repeated_size(size) }
   factor = count / count.gcd(@parts)
@@ -32,6 +35,26 @@ pub spec fn parts_taken(canner: Canner, contents: [Jars]) -> Int {
 pub spec fn fits(canner: Canner, contents: [Jars]) -> Bool {
   (every jars in contents { canner.holds.has(jars.kind.size) })
     and parts_taken(canner, contents) <= canner.parts
+}
+
+spec fn count_of_size(size: Text, contents: [Jars]) -> Int {
+  contents.sum(jars => if jars.kind.size == size { jars.count } else { 0 })
+}
+
+// The harm, stated without parts: a load never has more jars of a size than the canner holds.
+pub proof fn is_never_overfull(canner: Canner, contents: [Jars], size: Text) {
+  require fits(canner, contents)
+  claim count_of_size(size, contents) <= (canner.holds.get(size) else 0)
+
+  one_size_takes_no_more(canner, contents, size)
+}
+
+proof fn one_size_takes_no_more(canner: Canner, contents: [Jars], size: Text) {
+  claim count_of_size(size, contents) * parts_per_jar(canner, size) <= parts_taken(canner, contents)
+
+  if contents.size > 0 {
+    one_size_takes_no_more(canner, contents[..contents.size - 1], size)
+  }
 }
 
 // Returns the parts that one jar takes, or none if the canner doesn't hold that size.
