@@ -18,3 +18,17 @@
 4. Every load fits in my canner, and none is empty.
 5. Every jar ends up in exactly one load or among the refusals.
 6. A mistake in my files or options stops the run. It never turns into a plan.
+
+## Other rules
+- A band includes both its ends, but `above 6000 ft` leaves out 6000 ft. `0-1000 ft` doesn't cover
+  places below sea level, and `up to 1000 ft` does.
+- Altitudes aren't rounded. 305 m is 1000.66 ft, which is in neither `0-1000 ft` nor `1001-3000 ft`.
+- Pressures aren't converted, so one in psi never matches one in kPa. They have up to two decimals.
+- Rows may overlap or repeat. That only matters to a jar for which they give different settings.
+- A larger jar's time, or a similar fruit's, is never used in place of a missing row.
+- An unknown pack style refuses those jars. In a table, it's a mistake.
+- A blank required cell, an unknown column or a bad row stops the run, even if no jar needs that row.
+- Lines for the same kind of jar are added together. Names are printed in lower case.
+- Loads with the same settings come together, in the order in which the jars file first needs them.
+- If `--altitude` or `--method` is given twice, the last counts, and the plan shows what it used. A
+  size that's given twice in `--holds` is a mistake.
