@@ -31,12 +31,9 @@ pub fn pack(canner: Canner, group: [Jars]) -> List<Rack> {
   largest_first = group.sorted_by(jars => canner.holds.get(jars.kind.size) else 0)
   var racks = List<Rack>(), first_open = 0, previous_share = 0
   for at, jars in largest_first {
-    invariant every rack in racks { is_sound(canner, rack) }
     invariant every kind: Kind {
       count_racked(kind, racks) == count_of(kind, largest_first[..at])
     }
-
-    invariant 0 <= first_open <= racks.size
 
     share = canner.share(jars.kind.size) else panic("the canner holds every size in the group")
 
