@@ -2,7 +2,7 @@
 import ./canner { Canner, fits }
 import ./jars { Jars, Kind, count_of }
 import ./packing
-import ./tables { Conditions, Gap, Row, Settings, is_tested, needs_a_guess }
+import ./tables { Conditions, Gap, Row, Settings, explains, is_tested, needs_a_guess }
 
 pub data Load { settings: Settings, contents: List<Jars> }
 
@@ -51,6 +51,11 @@ pub fn plan(harvest: [Jars], rows: [Row], conditions: Conditions, canner: Canner
       :not_in_tables(_) => needs_a_guess(rows, refusal.jars.kind, conditions)
       :not_in_canner => not canner.holds.has(refusal.jars.kind.size)
     }
+  }
+
+  // The reason that's given is true of that jar and these tables.
+  claim every refusal in result.refusals {
+    if refusal.reason is :not_in_tables(gap) { explains(gap, rows, refusal.jars.kind, conditions) }
   }
 
   // No jar is lost, invented or counted twice.

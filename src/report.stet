@@ -51,6 +51,8 @@ fn explain_gap(gap: Gap, kind: Kind) -> Text {
     :size => "the tables don't cover {kind.size} jars for this fruit and pack"
     :method(method) => "the tables have no {method.label} process for these jars"
     :altitude(altitude) => "the tables don't cover these jars at {altitude}"
+    :method_at_altitude(method, altitude) =>
+      "the tables have no {method.label} process for these jars at {altitude}"
     :several_methods(a, b) => "the tables give {a.label} and {b.label}, so choose with --method"
     :disagreement(a, b) => "the rows at {a} and {b} give different settings"
   }

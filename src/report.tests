@@ -44,6 +44,10 @@ test "each gap in the tables has its own reason" {
     (Gap.size, "the tables don't cover pint jars for this fruit and pack"),
     (Gap.method(:steam), "the tables have no steam process for these jars"),
     (Gap.altitude(home), "the tables don't cover these jars at 2500 ft"),
+    (
+      Gap.method_at_altitude(:steam, home),
+      "the tables have no steam process for these jars at 2500 ft",
+    ),
     (Gap.disagreement("a:2", "b:7"), "the rows at a:2 and b:7 give different settings"),
     (
       Gap.several_methods(:steam, :dial_gauge),

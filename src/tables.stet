@@ -51,6 +51,7 @@ pub type Gap =
   | size
   | method(Method)
   | altitude(Altitude)
+  | method_at_altitude(Method, Altitude)  // Another method covers the jar there.
   | several_methods(Method, Method)
   | disagreement(Text, Text)  // The origins of two rows.
 
@@ -90,9 +91,48 @@ pub spec fn needs_a_guess(rows: [Row], kind: Kind, conditions: Conditions) -> Bo
   }
 }
 
+// What a refusal tells the user about the tables is so. It also names the first thing that they
+// lack, so nobody is sent to look for a size when the whole fruit is missing.
+pub spec fn explains(gap: Gap, rows: [Row], kind: Kind, conditions: Conditions) -> Bool {
+  has_fruit = any row in rows { row.kind.fruit == kind.fruit }
+  has_pack = any row in rows { row.kind.fruit == kind.fruit and row.kind.pack == kind.pack }
+  has_size = any row in rows { row.kind == kind }
+  has_method = any row in rows {
+    row.kind == kind and (conditions.method is none or conditions.method == row.method)
+  }
+
+  has_altitude = any row in rows {
+    row.kind == kind and is_in_band(conditions.altitude, row.band)
+  }
+
+  is_covered = any row in rows { covers(row, kind, conditions) }
+
+  match gap {
+    :fruit => not has_fruit
+    :pack => has_fruit and not has_pack
+    :size => has_pack and not has_size
+    :method(method) => method == conditions.method and has_size and not has_method
+    :altitude(altitude) => altitude == conditions.altitude and has_method and not has_altitude
+    :method_at_altitude(method, altitude) => method == conditions.method
+      and altitude == conditions.altitude
+      and has_method
+      and has_altitude
+      and not is_covered
+    :several_methods(first, second) => first != second
+      and (any row in rows { covers(row, kind, conditions) and row.method == first })
+      and (any row in rows { covers(row, kind, conditions) and row.method == second })
+    :disagreement(first, second) => any a in rows {
+      a.origin == first and covers(a, kind, conditions) and any b in rows {
+        b.origin == second and covers(b, kind, conditions) and not agree(a, b)
+      }
+    }
+  }
+}
+
 pub fn look_up(rows: [Row], kind: Kind, conditions: Conditions) -> Answer {
   claim if result is :covered(settings) { is_tested(rows, kind, conditions, settings) }
   claim if result is :uncovered(_) { needs_a_guess(rows, kind, conditions) }
+  claim if result is :uncovered(gap) { explains(gap, rows, kind, conditions) }
 
   first = rows.first_where(row => row.applies_to(kind, conditions))
     else return :uncovered(first_missing(rows, kind, conditions))
@@ -123,9 +163,11 @@ fn first_missing(rows: [Row], kind: Kind, conditions: Conditions) -> Gap {
   }
 
   if not rows.any(row => row.kind == kind) { return :size }
-  if conditions.method is some(method)
-      and not rows.any(row => row.kind == kind and row.method == method) {
-    return :method(method)
+  if conditions.method is some(method) {
+    if not rows.any(row => row.kind == kind and row.method == method) { return :method(method) }
+    if rows.any(row => row.kind == kind and row.band.has(conditions.altitude)) {
+      return :method_at_altitude(method, conditions.altitude)
+    }
   }
 
   :altitude(conditions.altitude)

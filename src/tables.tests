@@ -52,6 +52,19 @@ test "the answer names what's missing" {
   expect look_up(rows, pints, at(0, :steam)) == :uncovered(:method(:steam))
 }
 
+test "a row for some other jar doesn't change what's missing" {
+  other = each(Kind { ..pints, fruit: "starplums" }, Kind { ..pints, pack: "raw" })
+  steamed = Row { ..water_bath("0-9000 ft", 20), kind: other, method: :steam }
+  rows = [
+    steamed,
+    Row { ..steamed, kind: Kind { ..other, size: "quart" } },
+    water_bath("0-1000 ft", 20),
+  ]
+  expect look_up(rows, Kind { ..pints, size: "quart" }, at(0)) == :uncovered(:size)
+  expect look_up(rows, pints, at(0, :steam)) == :uncovered(:method(:steam))
+  expect look_up(rows, pints, at(1001, :water_bath)) == :uncovered(:altitude(at(1001).altitude))
+}
+
 test "overlapping rows have to agree" {
   rows = [water_bath("0-1000 ft", 20), water_bath("1000-3000 ft", 25)]
   expect look_up(rows, pints, at(1000)) == :uncovered(:disagreement("0-1000 ft", "1000-3000 ft"))
@@ -63,5 +76,11 @@ test "the user chooses between methods" {
   rows = [water_bath("0-1000 ft", 20), dial_gauge("0-2000 ft", 6)]
   expect look_up(rows, pints, at(0)) == :uncovered(:several_methods(:water_bath, :dial_gauge))
   expect look_up(rows, pints, at(0, :water_bath)) == boil(20)
-  expect look_up(rows, pints, at(1500, :water_bath)) is :uncovered(:altitude(_))
+}
+
+test "an altitude is only called uncovered if no method covers it" {
+  rows = [water_bath("0-1000 ft", 20), dial_gauge("0-2000 ft", 6)]
+  expect look_up(rows, pints, at(1500, :water_bath))
+    == :uncovered(:method_at_altitude(:water_bath, at(1500).altitude))
+  expect look_up(rows, pints, at(2001, :water_bath)) == :uncovered(:altitude(at(2001).altitude))
 }
