@@ -43,6 +43,18 @@ test "mistakes in the header" {
   expect mistake("fruit,pack,size,count,Count\n") == "1: two columns have the same name"
 }
 
+test "a line with some blank cells is a mistake, and isn't passed over" {
+  cells = [each("", "figs"), each(" ", "raw"), each("", "pint"), each("", "4")]
+  text = "fruit,pack,size,count,note\nplums,hot,pint,1,\n{cells.join(",")},{each("", "for Ann")}"
+  if cells.all(cell => cell.is_blank()) {
+    expect read(text) == [pints(1, "plums", "hot")]
+  } else if cells.find_where(cell => cell.is_blank()) is some(at) {
+    expect mistake(text) == "3: {["fruit", "pack", "size", "count"][at]} is blank"
+  } else {
+    expect read(text) == [pints(1, "plums", "hot"), pints(4, "figs", "raw")]
+  }
+}
+
 test "mistakes in a row" {
   expect mistake(header + "figs,,pint,1") == "2: pack is blank"
   expect mistake(header + "figs,raw,pint").starts_with("2: ")

@@ -87,6 +87,9 @@ test "a mistake in a file stops the run, even in a row that no jar needs" with s
 
     write_file("jars", jars_text + "figs,hot,pint,\n")
     expect run_command("{usual} --altitude 0ft") == stopped("jars:4: count is blank")
+
+    write_file("jars", jars_text + ",hot,pint,4\n")
+    expect run_command("{usual} --altitude 0ft") == stopped("jars:4: fruit is blank")
   })
 }
 

@@ -1,4 +1,6 @@
 // What the jars file and the table files share: CSV with a header row, and how names are compared.
+part proofs/sheet
+
 import csv
 import unicode
 
@@ -7,17 +9,64 @@ pub data Mistake { line: Int, message: Text }
 // One row of a file. Its cells are trimmed, and the blank ones are left out.
 pub type Line { pub readonly number: Int, cells: Map<Text, Text> }
 
+// No real text is too large for `trim`, but a proof's can be.
+spec fn trimmed(cell: Text) -> Text {
+  if cell.size <= Size.max_items() { unicode.trim(cell) } else { cell }
+}
+
+// A row may be passed over only if it has nothing but a note.
+spec fn has_data(columns: [Text], row: [Text]) -> Bool {
+  any at in 0..min(columns.size, row.size) { columns[at] != "note" and trimmed(row[at]) != "" }
+}
+
+// The line has each of the row's cells that isn't blank, under its own column, and nothing else.
+spec fn has_cells_of(line: Line, columns: [Text], row: [Text]) -> Bool {
+  row.size == columns.size
+    and (every at in 0..row.size {
+      trimmed(row[at]) == "" or line.cells.get(columns[at]) == trimmed(row[at])
+    })
+    and every column, cell in line.cells {
+      cell != "" and any at in 0..row.size { columns[at] == column and trimmed(row[at]) == cell }
+    }
+}
+
+spec fn are_lines_of(lines: [Line], columns: [Text], rows: [List<Text>]) -> Bool {
+  kept = rows.filter(row => has_data(columns, row))
+  lines.size == kept.size
+    and every at in 0..lines.size { has_cells_of(lines[at], columns, kept[at]) }
+}
+
+// The lines are the rows under the header, in order. None is dropped, added or changed.
+spec fn is_whole_sheet(lines: [Line], text: Str) -> Bool {
+  if csv.rows(text, ',') returns rows {
+    if rows.size == 0 {
+      lines.size == 0
+    } else if column_names(rows[0]) returns columns {
+      are_lines_of(lines, columns, rows[1..])
+    }
+  }
+}
+
 // A column that isn't listed is a mistake, because a misspelled "add_minutes" that was passed over
 // would shorten every time in the file. Any file may have a "note" column.
 pub fn read(text: Str, required: [Str], optional: [Str] = []) -> List<Line> {
+  claim if succeeds { is_whole_sheet(result, text) }
+
   read_lines(text, required, optional) catch csv.ParseError(e) {
     fail Mistake { line: e.line, message: "{e.kind.message()}" }
   }
 }
 
 fn read_lines(text: Str, required: [Str], optional: [Str]) -> List<Line> {
+  claim if succeeds { is_whole_sheet(result, text) }
+
   var reader = csv.named_reader(text, ',')
+  proof csv.table_splits_at_first_record(reader.names, csv.without_bom(text, true), ',')
+  spec header = reader.names
+  spec body = csv.table_of(reader.remaining(), ',')
   reader.rename_columns(name => normal_name(name))
+  prove csv.are_nonempty_names_unique(reader.names)
+  prove body == csv.table_of(reader.remaining(), ',')
   for name in reader.names {
     if not (name is "" | "note" or required.has(name) or optional.has(name)) {
       fail Mistake { line: reader.line, message: "unknown column \"{name}\"" }
@@ -31,22 +80,56 @@ fn read_lines(text: Str, required: [Str], optional: [Str]) -> List<Line> {
   }
 
   var lines = List<Line>()
+  spec columns = reader.names
+  spec var seen = List<List<Text>>()
   while reader.next() {
-    var line = Line { number: reader.line, cells: Map() }
-    for at, name in reader.names {
-      cell = unicode.trim(reader.row[at])
-      if cell.is_empty() { continue }
-      if name.is_empty() {
-        fail line.mistake("\"{cell}\" is in a column that has no name")
-      }
+    invariant reader.names == columns and not reader.is_exact() and reader.separator_byte() == ','
+    invariant seen.size <= body.size and csv.table_of(reader.remaining(), ',') == body[seen.size..]
+    invariant csv.has_same_cells(seen, body[..seen.size])
 
-      line.cells[name] = cell
-    }
+    // Each row that's been seen is among the lines, unless it has no data.
+    invariant are_lines_of(lines, columns, seen)
 
+    line = read_line(reader.line, reader.names, reader.row)
+    prove line.cells.any((name, _) => name != "note") == has_data(columns, reader.row)
+    proof one_more_row(lines, columns, seen, line, reader.row)
+    spec seen = seen + [reader.row]
     if line.cells.any((name, _) => name != "note") { lines.push(line) }
   }
 
+  // Reading a row at a time has given the same rows as reading the whole text does.
+  prove csv.has_same_cells(seen, body)
+  prove if csv.rows(text, ',') returns rows and rows.size > 0 {
+    rows[0] == header and rows[1..] == seen
+  } by {
+    if csv.rows(text, ',') returns rows {
+      same_cells(rows, [header] + seen, csv.table_of(csv.without_bom(text, true), ','))
+    }
+  }
+
   lines
+}
+
+fn column_names(header: [Text]) -> List<Text> { header.map(name => normal_name(name)) }
+
+fn read_line(number: Int, columns: [Text], row: [Text]) -> Line {
+  proved require row.size == columns.size and csv.are_nonempty_names_unique(columns)
+  claim if succeeds { has_cells_of(result, columns, row) }
+
+  var line = Line { number, cells: Map() }
+  for at, name in columns {
+    invariant has_cells_of(line, columns[..at], row[..at])
+
+    cell = unicode.trim(row[at])
+    if cell.is_empty() { continue }
+    if name.is_empty() {
+      fail line.mistake("\"{cell}\" is in a column that has no name")
+    }
+
+    line.cells[name] = cell
+  }
+
+  line
 }
 
 pub fn Line.mistake(self, message: Str) -> Mistake { Mistake { line: @number, message } }

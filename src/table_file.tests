@@ -43,6 +43,19 @@ test "a row needs a known pack style, a known method and a clear band" {
   expect mistake("figs,raw,pint,steam,0-1000,20,,").starts_with("2: altitude must be like")
 }
 
+test "a row with one cell blank, or only one filled, isn't passed over" {
+  cells = ["figs", "raw", "pint", "dial-gauge", "0-9 ft", "20", "5", "11 psi"]
+  chosen = each(0..cells.size)
+  alone = List.filled_by(cells.size, at => if at == chosen { cells[at] } else { "" })
+  expect mistake(alone.join(","))
+    == if chosen == 0 { "2: pack is blank" } else { "2: fruit is blank" }
+
+  column = header.trim().split(',').list()[chosen]
+  others = List.filled_by(cells.size, at => if at == chosen { "" } else { cells[at] })
+  expect mistake(others.join(","))
+    == if column == "add_minutes" { "no mistake" } else { "2: {column} is blank" }
+}
+
 test "a row needs a time, which an adjustment can't shorten" {
   expect mistake("figs,raw,pint,steam,0-9 ft,,5,") == "2: minutes is blank"
   expect mistake("figs,raw,pint,steam,0-9 ft,0,5,") == "2: minutes must be 1 or more"
