@@ -93,6 +93,30 @@ test "a mistake in a file stops the run, even in a row that no jar needs" with s
   })
 }
 
+test "an escape code in a name stops the run, and isn't echoed" with scenarios {
+  with_tool(() => {
+    expect run_command("{usual} --altitude 0ft --holds 'cup\u{1b}c=3'")
+      == stopped("--holds needs a size's name, as in pint=9")
+
+    (column, line) = each(
+      ("fruit", "a\u{1b}c,hot,pint,1"),
+      ("pack", "figs,a\u{1b}c,pint,1"),
+      ("size", "figs,hot,a\u{1b}c,1"),
+    )
+    write_file("jars", jars_text + line)
+    expect run_command("{usual} --altitude 0ft")
+      == stopped("jars:4: {column} must be a name on one line, not \"a\\x1bc\"")
+  })
+}
+
+test "an escape code in a table's file name doesn't reach the plan" with scenarios {
+  with_tool(() => {
+    write_file("a\u{1b}c", header + "plums,raw,quart,water-bath,0-1000 ft,20,,\n")
+    expect run_command("{usual} --table 'a\u{1b}c' --altitude 0ft").stdout
+      .ends_with("the rows at boiling:4 and a\u{fffd}c:2 give different settings\n")
+  })
+}
+
 test "a mistake in the options stops the run" with scenarios {
   (options, message) = each(
     ("5", "--altitude must be a whole number with a unit, such as 1200ft or 365m (see --help)"),

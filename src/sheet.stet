@@ -146,8 +146,20 @@ pub fn Line.name(self, column: Str) -> Text {
   @get(column, "a name on one line", cell => read_name(cell))
 }
 
+pub spec fn is_printable(name: Str) -> Bool {
+  every c in name.chars.remaining() { not c.is_unsafe_to_print() }
+}
+
 // Names end up in the plan, where a line break or an escape code could fake a setting.
 pub fn read_name(text: Str) -> Text? {
+  claim if result is some(name) { name == normal_name(text) }
+  claim (result is not none) == (normal_name(text) != "" and is_printable(normal_name(text)))
+
+  // The harm: no control character gets through, and every escape code begins with one.
+  claim if result is some(name) {
+    every c in name.chars.remaining() { not (Int(c) < 0x20 or 0x7f <= Int(c) <= 0x9f) }
+  }
+
   name = normal_name(text)
   if name.is_empty() or name.chars.any(c => c.is_unsafe_to_print()) { return none }
   name
