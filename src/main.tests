@@ -77,6 +77,20 @@ test "tables that disagree are named by file and line" with scenarios {
   })
 }
 
+test "a no-break space doesn't hide a row that disagrees" with scenarios {
+  with_tool(() => {
+    write_file("jars", "fruit,pack,size,count\nstar plums,raw,quart,2\n")
+    write_file(
+      "other",
+      header
+        + "star plums,raw,quart,steam,0-1000 ft,20,,\n"
+        + "star\u{a0}plums,raw,quart,steam,0-1000 ft,30,,\n",
+    )
+    expect run_command("{usual} --table other --altitude 0ft").stdout
+      .ends_with("raw pack: the rows at other:2 and other:3 give different settings\n")
+  })
+}
+
 test "a mistake in a file stops the run, even in a row that no jar needs" with scenarios {
   with_tool(() => {
     write_file("other", header + "pears,raw,quart,dial-gauge,0-1000 ft,20,,\n")

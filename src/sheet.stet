@@ -167,5 +167,9 @@ pub fn read_name(text: Str) -> Text? {
 
 // Only case and spacing are ignored. Matching names that are merely alike would be guessing.
 fn normal_name(text: Str) -> Text {
-  unicode.name_key(text).split(' ').filter(word => not word.is_empty()).join(" ")
+  key = unicode.name_key(text)
+
+  // A tab or a line break isn't spacing. It stays in, so that the name is turned away.
+  if key.chars.any(c => c.is_unsafe_to_print()) { return key }
+  unicode.words(key).join(" ")
 }
