@@ -1,11 +1,59 @@
 // Reads the list of jars.
-import ./jars { Count, Jars, Kind }
-import ./sheet { Line }
+import ./jars { Count, Jars, Kind, count_of }
+import ./sheet { Line, is_printable }
+
+const columns: [Str] = ["fruit", "pack", "size", "count"]
+
+pub spec fn is_about(line: Line, kind: Kind) -> Bool {
+  line.name_in("fruit") == kind.fruit
+    and line.name_in("size") == kind.size
+    and if line.name_in("pack") == "preheated" {
+      kind.pack == "hot"
+    } else {
+      line.name_in("pack") == kind.pack
+    }
+}
+
+spec fn count_listed(kind: Kind, lines: [Line]) -> Int {
+  lines.sum(line => if is_about(line, kind) { line.number_in("count") else 0 } else { 0 })
+}
+
+spec fn count_tallied(kind: Kind, counts: Map<Kind, Count>) -> Int {
+  counts.entry_list().sum(entry => if entry.key == kind { entry.value } else { 0 })
+}
 
 // Lines for the same kind of jar are added together.
 pub fn read(text: Str) -> List<Jars> {
+  // There are as many jars of each kind as the file's lines give.
+  claim if succeeds and sheet.read(text, columns) returns lines {
+    every kind: Kind { count_of(kind, result) == count_listed(kind, lines) }
+  }
+
+  // Each of their names is safe to print.
+  claim if succeeds {
+    every jars in result {
+      is_printable(jars.kind.fruit)
+        and is_printable(jars.kind.pack)
+        and is_printable(jars.kind.size)
+    }
+  }
+
+  // The harm: no line's jars go missing, whatever is in its other cells.
+  claim if succeeds and sheet.read(text, columns) returns lines {
+    (every line in lines { line.number_in("count") is some(count) and count >= 1 })
+      and result.sum(jars => jars.count) == lines.sum(line => line.number_in("count") else 0)
+  }
+
+  lines = sheet.read(text, columns)
   var counts = Map<Kind, Count>(), total = 0
-  for line in sheet.read(text, ["fruit", "pack", "size", "count"]) {
+  for at, line in lines {
+    invariant every kind: Kind {
+      count_tallied(kind, counts) == count_listed(kind, lines[..at])
+    }
+
+    invariant counts.values().sum() == lines[..at].sum(done => done.number_in("count") else 0)
+    invariant every done in lines[..at] { done.number_in("count") is some(count) and count >= 1 }
+
     kind = read_kind(line)
     count = line.get("count", "a whole number, 1 or more", cell => Count.of(try cell.to_int()))
 
@@ -18,6 +66,8 @@ pub fn read(text: Str) -> List<Jars> {
 }
 
 pub fn read_kind(line: Line) -> Kind {
+  claim if succeeds { is_about(line, result) }
+
   fruit = line.name("fruit")
   pack = line.name("pack")
   Kind { fruit, pack: if pack == "preheated" { "hot" } else { pack }, size: line.name("size") }

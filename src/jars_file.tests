@@ -21,6 +21,13 @@ test "lines for the same kind of jar are added together" {
     == [pints(5, "star plums", "hot"), pints(1, "figs", "raw")]
 }
 
+test "a note that runs over several lines is part of one row" {
+  text = "fruit,pack,size,count,note\nfigs,raw,pint,1,\"for Ann,\nand Bo\"\nplums,hot,pint,2,\n"
+  expect read(text) == [pints(1, "figs", "raw"), pints(2, "plums", "hot")]
+  expect mistake(text + "figs,raw,pint,,") == "5: count is blank"
+  expect mistake(text.replace("Bo\"", "Bo")) == "2: a quote isn't closed"
+}
+
 test "an unknown pack style is kept, to be refused later" {
   expect read(header + "figs,dry,pint,1") == [pints(1, "figs", "dry")]
 }

@@ -134,6 +134,12 @@ fn read_line(number: Int, columns: [Text], row: [Text]) -> Line {
 
 pub fn Line.mistake(self, message: Str) -> Mistake { Mistake { line: @number, message } }
 
+pub spec fn Line.cell(self, column: Str) -> Text? { @cells.get(column) }
+
+pub spec fn Line.name_in(self, column: Str) -> Text? { read_name(try @cell(column)) }
+
+pub spec fn Line.number_in(self, column: Str) -> Int? { parsed_int(try @cell(column)) }
+
 pub fn Line.has(self, column: Str) -> Bool { @cells.has(column) }
 
 // Reads a cell that mustn't be blank. `expected` tells the user what `parse` accepts.
