@@ -19,10 +19,21 @@ test "a band is written in one of three ways" {
   expect Band.read("above 6000 ft") == :above(feet(6000))
 }
 
+test "a band is read with its own ends and unit" (low: i32, high: i32, is_metric: Bool) {
+  (unit, symbol) = if is_metric { (Unit.meters, "m") } else { (Unit.feet, "ft") }
+  (bottom, top) = (Altitude { amount: low, unit }, Altitude { amount: high, unit })
+  expect Band.read("up to {high} {symbol}") == :up_to(top)
+  expect Band.read("above {low} {symbol}") == :above(bottom)
+  expect Band.read("{low}-{high} {symbol}")
+    == if low <= high { :between(bottom, top) } else { none }
+}
+
 test "a band that's unclear or backward isn't read" {
   expect Band.read(each("", "0-1000", "1000 ft", "-1000 ft", "1000- ft", "above ft")) is none
   expect Band.read(each("3000-1001 ft", "0 m-1000 ft", "0-1-2 ft", "1,001-3,000 ft")) is none
 }
+
+test "a band may be a single altitude" { expect Band.read("0-0 ft") == :between(feet(0), feet(0)) }
 
 test "a band's ends" {
   band = Band.between(feet(1001), feet(3000))

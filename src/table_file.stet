@@ -4,14 +4,36 @@ import ./jars_file
 import ./sheet { Line }
 import ./tables { Method, Pressure, PressureAmount, PressureUnit, Row }
 
+const required: [Str] = ["fruit", "pack", "size", "method", "altitude", "minutes"]
+const optional: [Str] = ["add_minutes", "pressure"]
+
 pub fn read(text: Str, file_name: Str) -> List<Row> {
   // A row has a time, and it has a pressure exactly if its method needs one.
   claim if succeeds {
     every row in result { is_complete(row) }
   }
 
-  required = ["fruit", "pack", "size", "method", "altitude", "minutes"]
-  sheet.read(text, required, ["add_minutes", "pressure"]).map(line => read_row(line, file_name))
+  // Each line becomes one row, so none that disagrees with another can go unseen.
+  claim if succeeds and sheet.read(text, required, optional) returns lines {
+    result.size == lines.size and every at in 0..lines.size { is_copy_of(result[at], lines[at]) }
+  }
+
+  sheet.read(text, required, optional).map(line => read_row(line, file_name))
+}
+
+// Each of the row's values comes from its own cell. Only a blank adjustment has a default.
+spec fn is_copy_of(row: Row, line: Line) -> Bool {
+  jars_file.is_about(line, row.kind)
+    and (line.cell("method") is some(method) and Method.read(method) == row.method)
+    and (line.cell("altitude") is some(band) and Band.read(band) == row.band)
+    and line.number_in("minutes") == Int(row.minutes)
+    and (if line.has("add_minutes") { line.number_in("add_minutes") } else { 0 })
+      == Int(row.added_minutes)
+    and if line.cell("pressure") is some(pressure) {
+      row.pressure is not none and row.pressure == parse_pressure(pressure)
+    } else {
+      row.pressure is none
+    }
 }
 
 spec fn is_complete(row: Row) -> Bool {
@@ -21,7 +43,7 @@ spec fn is_complete(row: Row) -> Bool {
 }
 
 fn read_row(line: Line, file_name: Str) -> Row {
-  claim if succeeds { is_complete(result) }
+  claim if succeeds { is_complete(result) and is_copy_of(result, line) }
 
   kind = jars_file.read_kind(line)
   if kind.pack is not "raw" | "hot" {

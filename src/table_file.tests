@@ -79,3 +79,10 @@ test "a pressure is positive, has a unit and is never rounded" {
   expect mistake("figs,raw,pint,dial-gauge,0-9 ft,8,,{bad}")
     == "2: pressure must be like \"11 psi\" or \"76 kPa\", not \"{bad}\""
 }
+
+test "a pressure is read with its own digits and unit" (hundredths: u16, is_metric: Bool) {
+  amount = "{hundredths / 100}.{Int(hundredths % 100).zero_pad(2)}"
+  pressure = parse_pressure("{amount} {if is_metric { "kPa" } else { "psi" }}")
+  expect pressure?.amount.text() == amount
+  expect pressure?.unit == if is_metric { :kpa } else { :psi }
+}

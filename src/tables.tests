@@ -84,3 +84,9 @@ test "an altitude is only called uncovered if no method covers it" {
     == :uncovered(:method_at_altitude(:water_bath, at(1500).altitude))
   expect look_up(rows, pints, at(2001, :water_bath)) == :uncovered(:altitude(at(2001).altitude))
 }
+
+test "each method is read by its whole name, and by no other" {
+  expect ["Water bath", "steam", "dial-gauge", "WEIGHTED GAUGE"].map(name => Method.read(name))
+    == [:water_bath, :steam, :dial_gauge, :weighted_gauge]
+  expect Method.read(each("", "water", "gauge", "pressure", "steam-pressure")) is none
+}
