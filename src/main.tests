@@ -69,6 +69,26 @@ test "--method chooses between two processes for one jar" with scenarios {
   })
 }
 
+test "the last --altitude counts, whether it's higher or lower" with scenarios {
+  (first, last, minutes) = each(("0ft", "2000ft", 25), ("2000ft", "0ft", 20))
+  with_tool(() => {
+    run = run_command("{usual} --altitude {first} --altitude {last}")
+    expect run == run_command("{usual} --altitude {last}")
+    expect run.stdout.contains("adjusted for {last.replace("ft", " ft")}.\n")
+    expect run.stdout.contains("Load 1: water-bath for {minutes} minutes\n")
+  })
+}
+
+test "the last --method counts" with scenarios {
+  (first, last) = each(("water-bath", "dial-gauge"), ("dial-gauge", "water-bath"))
+  with_tool(() => {
+    both = "{usual} --table pressing --altitude 0ft"
+    run = run_command("{both} --method {first} --method {last}")
+    expect run == run_command("{both} --method {last}")
+    expect run.stdout.contains("Load 1: {last} ") and not run.stdout.contains(first)
+  })
+}
+
 test "tables that disagree are named by file and line" with scenarios {
   with_tool(() => {
     write_file("other", header + "plums,raw,quart,water-bath,0-1000 ft,20,,\n")
