@@ -13,21 +13,30 @@ import ./sheet
 import ./table_file
 import ./tables { Conditions, Method, Row }
 
+// The altitudes and methods are lists because cli wouldn't check a value that a later one replaces.
+
 // Groups jars of fruit into canner loads, and refuses any that your tested tables don't cover.
 data Options {
   jars: cli.File,              // a CSV file with the columns fruit, pack, size and count
   tables: List<cli.File>,      // a CSV file of tested processes (one or more)
-  altitude: Altitude,          // where you are, such as 1200ft or 365m
+  altitudes: List<Altitude>,   // where you are, such as 1200ft or 365m (required; the last counts)
   holds: List<(Text, Count)>,  // how many jars of a size fill the canner (one for each size)
-  method: Method?,             // use only this method's rows
-} where tables.size > 0, "--table is needed", holds.size > 0, "--holds is needed"
+  methods: List<Method>,       // use only this method's rows (the last counts)
+}
+  where altitudes.size > 0, "--altitude is needed",
+    tables.size > 0, "--table is needed",
+    holds.size > 0, "--holds is needed"
 
 Options is cli.Cli {
   jars as "JARS",
   tables as "--table FILE",
-  altitude as "--altitude HEIGHT",
+  altitudes as "--altitude HEIGHT",
   holds as "--holds SIZE=COUNT",
-  method as "--method"
+  methods as "--method"
+}
+
+fn Options.conditions(self) -> Conditions {
+  Conditions { altitude: @altitudes[@altitudes.size - 1], method: @methods.last() }
 }
 
 type BadInput { message: Text }
@@ -66,8 +75,7 @@ fn make_plan(options: Options) -> planner.Plan {
     rows.append(read_file(file, text => table_file.read(text, name)))
   }
 
-  conditions = Conditions { altitude: options.altitude, method: options.method }
-  planner.plan(harvest, rows, conditions, pot)
+  planner.plan(harvest, rows, options.conditions(), pot)
 }
 
 fn main() -> u8 {
@@ -76,7 +84,7 @@ fn main() -> u8 {
     return io.report(2, "canplan: {system.unquoted_line(e.message)}")
   }
 
-  io.write_stdout(report.write(plan, options.altitude)) catch e {
+  io.write_stdout(report.write(plan, options.conditions().altitude)) catch e {
     return io.report(3, "canplan: the plan is incomplete: {e}")
   }
 

@@ -154,6 +154,18 @@ test "an escape code in a table's file name doesn't reach the plan" with scenari
 test "a mistake in the options stops the run" with scenarios {
   (options, message) = each(
     ("5", "--altitude must be a whole number with a unit, such as 1200ft or 365m (see --help)"),
+    (
+      "5000 --altitude 5m",
+      "--altitude must be a whole number with a unit, such as 1200ft or 365m (see --help)",
+    ),
+    (
+      "5m --method oven",
+      "--method has to be one of water-bath, steam, dial-gauge, weighted-gauge (see --help)",
+    ),
+    (
+      "5m --method oven --method steam",
+      "--method has to be one of water-bath, steam, dial-gauge, weighted-gauge (see --help)",
+    ),
     ("5m --holds cup=0", "--holds: must be at least 1 (see --help)"),
     ("5m --holds pint=20", "--holds gives pint twice"),
     ("5m --holds =3", "--holds takes NAME=VALUE (see --help)"),
