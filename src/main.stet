@@ -84,7 +84,7 @@ fn main() -> u8 {
     return io.report(2, "canplan: {system.unquoted_line(e.message)}")
   }
 
-  io.write_stdout(report.write(plan, options.conditions().altitude)) catch e {
+  io.write_stdout(report.write(plan, options.conditions())) catch e {
     return io.report(3, "canplan: the plan is incomplete: {e}")
   }
 

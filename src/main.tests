@@ -89,6 +89,23 @@ test "the last --method counts" with scenarios {
   })
 }
 
+test "a plan with no loads still shows the altitude and method that it used" with scenarios {
+  (options, method) = each(("", "any method"), ("--method steam --method dial-gauge", "dial-gauge"))
+  stdout = """
+    0 jars in 0 loads, 1 refused.
+    The tables were searched for {method} at 9 m.
+
+    Refused, and not in any load:
+      1 x pint, pears, raw pack: the tables don't cover this fruit
+
+    """
+  with_tool(() => {
+    write_file("jars", "fruit,pack,size,count\npears,raw,pint,1\n")
+    expect run_command("{usual} --altitude 0ft --altitude 9m {options}")
+      == CommandResult { exit_code: 1, stdout }
+  })
+}
+
 test "tables that disagree are named by file and line" with scenarios {
   with_tool(() => {
     write_file("other", header + "plums,raw,quart,water-bath,0-1000 ft,20,,\n")

@@ -1,19 +1,21 @@
+import ./altitude { Altitude }
 import ./planner { Load, Refusal }
 import ./tables { Pressure }
 
 const home = Altitude { amount: 2500, unit: :feet }
+const at_home = Conditions { altitude: home }
 const figs = Jars { kind: Kind { fruit: "figs", pack: "raw", size: "pint" }, count: 1 }
 const boil = Settings { method: :water_bath, pressure: none, minutes: 25 }
 
 test "an empty plan" {
-  expect write(Plan { loads: [], refusals: [] }, home) == "0 jars in 0 loads, 0 refused.\n"
+  expect write(Plan { loads: [], refusals: [] }, at_home) == "0 jars in 0 loads, 0 refused.\n"
 }
 
 test "loads come first, and then refusals" {
   plums = Jars { kind: Kind { fruit: "plums", pack: "hot", size: "quart" }, count: 4 }
   loads: List<Load> = [Load { settings: boil, contents: [plums, figs] }]
   refusals: List<Refusal> = [Refusal { jars: Jars { ..figs, count: 2 }, reason: :not_in_canner }]
-  expect write(Plan { loads, refusals }, home) == """
+  expect write(Plan { loads, refusals }, at_home) == """
     5 jars in 1 load, 2 refused.
     Times and pressures are already adjusted for 2500 ft.
 
