@@ -42,6 +42,13 @@ fn Options.conditions(self) -> Conditions {
 type BadInput { message: Text }
 
 fn read_canner(holds: [(Text, Count)]) -> Canner {
+  // The canner holds just the sizes that were given, and each with its own count.
+  claim if succeeds {
+    result.holds.size == holds.size and every given in holds {
+      sheet.read_name(given.0) is some(size) and result.holds.get(size) == given.1
+    }
+  }
+
   var pot = Canner()
   for (typed, count) in holds {
     size = sheet.read_name(typed)
@@ -67,6 +74,34 @@ fn read_file<T: Owned>(file: cli.File, parse: fn(Str) -> T fails sheet.Mistake) 
 }
 
 fn make_plan(options: Options) -> planner.Plan {
+  // No mistake is passed over.
+  claim if succeeds {
+    read_canner never failed
+      and io.read_text never failed
+      and jars_file.read never failed
+      and table_file.read never failed
+  }
+
+  // The plan is the planner's, for the jars and the canner that were read.
+  claim planner.plan.calls.size <= 1
+  claim if succeeds { last planner.plan returned plan and plan == result }
+  claim before planner.plan(harvest, _, conditions, pot) {
+    conditions == options.conditions()
+      and (last jars_file.read returned listed and listed == harvest)
+      and (last read_canner(holds) returned given and holds == options.holds and given == pot)
+  }
+
+  // Every row of every table counts, and no other does.
+  claim before planner.plan(_, rows, _, _) {
+    table_file.read.calls.size == options.tables.size
+      and (every table_file.read returned table {
+        every row in table { rows.has(row) }
+      })
+      and (every row in rows {
+        any table_file.read returned table { table.has(row) }
+      })
+  }
+
   pot = read_canner(options.holds)
   harvest = read_file(options.jars, text => jars_file.read(text))
   var rows = List<Row>()
@@ -79,6 +114,21 @@ fn make_plan(options: Options) -> planner.Plan {
 }
 
 fn main() -> u8 {
+  // All that's written is the plan that was made, so a mistake never turns into one.
+  claim never uses Stdout except [io.write_stdout, cli.read, cli.report]
+  claim io.write_stdout.calls.size <= 1
+  claim before io.write_stdout(text) {
+    any make_plan(options) returned plan { text == report.write(plan, options.conditions()) }
+  }
+
+  // A plan that was made is written, and the exit code says how it went.
+  claim after make_plan(_) returned _ { io.write_stdout called }
+  claim every make_plan returned plan {
+    result == if io.write_stdout failed _ { 3 } else if plan.refusals.is_empty() { 0 } else { 1 }
+  }
+
+  claim if make_plan failed _ { result == 2 }
+
   options = cli.read<Options>("canplan") catch e { return cli.report(e) }
   plan = make_plan(options) catch e {
     return io.report(2, "canplan: {system.unquoted_line(e.message)}")
