@@ -206,3 +206,194 @@ test "nothing is assumed about the altitude, the tables or the canner" with scen
       == stopped("--holds is needed (see --help)")
   })
 }
+
+// The rest compares the whole command, from the files' text to the printed plan, with a plain
+// reading of the rules. The model calls none of the program's code, and has so few values that
+// rows and jars often match, overlap and disagree.
+type Fruit = figs | plums
+type Pack = hot | raw
+type Level = Int where 0 <= it <= 2
+type Few = Int where 1 <= it <= 9
+
+table JarSize | twelfths: Int {
+  pint        | 3
+  quart       | 4
+  gallon      | 13  // The canner doesn't hold these.
+}
+
+table Way | method: Str  | pressure: Str {
+  boil    | "water-bath" | ""
+  low     | "dial-gauge" | "5 psi"
+  high    | "dial-gauge" | "10 psi"
+  metric  | "dial-gauge" | "5 kPa"
+}
+
+data Sort { fruit: Fruit, pack: Pack, size: JarSize }
+data Process { sort: Sort, way: Way, is_longer: Bool, added: Level, bottom: Level, is_in_a: Bool }
+type Processes = List<Process> where it.size <= 16
+type Harvest = List<(Sort, Few)> where it.size <= 8
+type Outcome = loaded(Text) | refused(Text)
+
+fn Process.minutes(self) -> Int {
+  if @is_longer { 11 } else { 10 }
+}
+
+fn Process.csv_line(self) -> Text {
+  "{@sort.fruit},{@sort.pack},{@sort.size},{@way.method},{@bottom}-{@bottom + 1} ft,"
+    + "{@minutes()},{@added},{@way.pressure}\n"
+}
+
+fn Process.heading(self) -> Text {
+  pressure = if @way == :boil { "" } else { " at {@way.pressure}" }
+  "{@way.method}{pressure} for {@minutes() + @added} minutes"
+}
+
+// Each row comes with its file and line.
+fn outcome_for(sort: Sort, rows: [(Process, Text)], feet: Int, method: Str?) -> Outcome {
+  var left = rows.filter(((row, _)) => row.sort.fruit == sort.fruit)
+  if left.is_empty() { return :refused("the tables don't cover this fruit") }
+
+  left.retain(((row, _)) => row.sort.pack == sort.pack)
+  if left.is_empty() {
+    return :refused("the tables don't cover {sort.pack} pack for this fruit")
+  }
+
+  left.retain(((row, _)) => row.sort.size == sort.size)
+  if left.is_empty() {
+    return :refused("the tables don't cover {sort.size} jars for this fruit and pack")
+  }
+
+  no_process = "the tables have no {method else ""} process for these jars"
+  if method is not none and left.all(((row, _)) => method != row.way.method) {
+    return :refused(no_process)
+  }
+
+  left.retain(((row, _)) => feet == row.bottom or feet == row.bottom + 1)
+  if left.is_empty() {
+    return :refused("the tables don't cover these jars at {feet} ft")
+  }
+
+  left.retain(((row, _)) => method is none or method == row.way.method)
+  (first, origin) = left.first() else return :refused("{no_process} at {feet} ft")
+  for (row, other_origin) in left {
+    if row.way.method != first.way.method {
+      return :refused(
+        "the tables give {first.way.method} and {row.way.method}, so choose with --method"
+      )
+    }
+
+    if row.heading() != first.heading() {
+      return :refused("the rows at {origin} and {other_origin} give different settings")
+    }
+  }
+
+  if sort.size == :gallon {
+    return :refused("--holds doesn't say how many gallon jars the canner holds")
+  }
+
+  :loaded(first.heading())
+}
+
+// What a cook would take from a printed plan: what happens to how many of which jars, and each
+// load's settings and how full it is.
+data Reading { jars: Map<(Text, Outcome), Int>, loads: List<(Text, Int)> }
+
+fn read_plan(stdout: Str) -> Reading {
+  var reading = Reading { jars: Map(), loads: [] }, is_refusing = false
+  for line in stdout.lines() {
+    if line.strip_prefix("Load {reading.loads.size + 1}: ") is some(heading) {
+      reading.loads.push((heading, 0))
+    }
+
+    if line == "Refused, and not in any load:" { is_refusing = true }
+    (digits, some(rest)) =
+      (line.strip_prefix("  ") else continue).cut_text(" x ") else panic("jars have a count")
+    count = digits.to_int() else panic("that's a count")
+    (label, reason) = rest.cut_text(": ")
+    if is_refusing {
+      reading.jars.get_or_insert((label, :refused(reason else "")), 0) += count
+    } else {
+      edit load = reading.loads[reading.loads.size - 1]
+      load.1 += count * (JarSize.from_name(label.cut(',').0) else panic("that's a size")).twelfths
+      reading.jars.get_or_insert((rest, :loaded(load.0)), 0) += count
+    }
+  }
+
+  reading
+}
+
+fn check_against_model(harvest: [(Sort, Few)], processes: [Process], feet: Int, method: Str?) {
+  var rows = List<(Process, Text)>()
+  for name in ["a", "b"] {
+    own = processes.filter(process => process.is_in_a == (name == "a"))
+    write_file(name, header + own.map(process => process.csv_line()).join(""))
+    for at, process in own { rows.push((process, "{name}:{at + 2}")) }
+  }
+
+  var text = "count,size,pack,fruit\n", jars = Map<(Text, Outcome), Int>(), headings = List<Text>()
+  var loaded = 0, refused = 0
+  for (sort, count) in harvest {
+    text.add("{count},{sort.size},{sort.pack},{sort.fruit}\n")
+    outcome = outcome_for(sort, rows, feet, method)
+    jars.get_or_insert(("{sort.size}, {sort.fruit}, {sort.pack} pack", outcome), 0) += count
+    match outcome {
+      :loaded(heading) => {
+        headings.push_unique(heading)
+        loaded += count
+      }
+      :refused(_) => refused += count
+    }
+  }
+
+  write_file("jars", text)
+  choice = if method is some(name) { "--method {name}" } else { "" }
+  run = run_command(
+    "jars --table a --table b --holds pint=4 --holds quart=3 --altitude {feet}ft {choice}"
+  )
+  expect (run.exit_code, run.stderr) == (if refused == 0 { 0 } else { 1 }, "")
+
+  reading = read_plan(run.stdout)
+  expect reading.jars == jars
+  expect reading.loads.all(((_, twelfths)) => 1 <= twelfths <= 12)
+  expect reading.loads.chunks_by(load => load.0).map(same => same[0].0) == headings
+  totals = "{loaded.with_noun("jar", "jars")} in {reading.loads.size.with_noun("load", "loads")}"
+  expect run.stdout.starts_with("{totals}, {refused} refused.\n")
+}
+
+test "the printed plan is what a plain reading of the files gives" (
+  harvest: Harvest,
+  processes: Processes,
+  feet: Level,
+  chosen: Way?,
+) with scenarios {
+  with_tool(() => check_against_model(harvest, processes, feet, chosen?.method))
+}
+
+test "two kinds of jar share a load only if their settings match in every way" with scenarios {
+  figs = Process {
+    sort: Sort { fruit: :figs, pack: :hot, size: :pint },
+    way: each(Way.all),
+    is_longer: true,
+    added: 0,
+    bottom: 0,
+    is_in_a: true,
+  }
+
+  plums = Process {
+    sort: Sort { fruit: :plums, pack: :raw, size: :quart },
+    way: each(Way.all),
+    is_longer: false,
+    added: Level(each(0..=2)),
+    bottom: 0,
+    is_in_a: false,
+  }
+
+  with_tool(
+    () => check_against_model(
+      [(plums.sort, 4), (figs.sort, 5), (plums.sort, 1)],
+      [figs, plums],
+      1,
+      none,
+    )
+  )
+}
