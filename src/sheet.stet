@@ -47,10 +47,20 @@ spec fn is_whole_sheet(lines: [Line], text: Str) -> Bool {
   }
 }
 
+spec fn has_known_columns(lines: [Line], required: [Str], optional: [Str]) -> Bool {
+  every line in lines {
+    every column, _ in line.cells {
+      column == "note" or required.has(column) or optional.has(column)
+    }
+  }
+}
+
 // A column that isn't listed is a mistake, because a misspelled "add_minutes" that was passed over
 // would shorten every time in the file. Any file may have a "note" column.
 pub fn read(text: Str, required: [Str], optional: [Str] = []) -> List<Line> {
-  claim if succeeds { is_whole_sheet(result, text) }
+  claim if succeeds {
+    is_whole_sheet(result, text) and has_known_columns(result, required, optional)
+  }
 
   read_lines(text, required, optional) catch csv.ParseError(e) {
     fail Mistake { line: e.line, message: "{e.kind.message()}" }
@@ -58,7 +68,9 @@ pub fn read(text: Str, required: [Str], optional: [Str] = []) -> List<Line> {
 }
 
 fn read_lines(text: Str, required: [Str], optional: [Str]) -> List<Line> {
-  claim if succeeds { is_whole_sheet(result, text) }
+  claim if succeeds {
+    is_whole_sheet(result, text) and has_known_columns(result, required, optional)
+  }
 
   var reader = csv.named_reader(text, ',')
   proof csv.table_splits_at_first_record(reader.names, csv.without_bom(text, true), ',')
@@ -81,6 +93,10 @@ fn read_lines(text: Str, required: [Str], optional: [Str]) -> List<Line> {
 
   var lines = List<Line>()
   spec columns = reader.names
+  prove every name in columns {
+    name == "" or name == "note" or required.has(name) or optional.has(name)
+  }
+
   spec var seen = List<List<Text>>()
   while reader.next() {
     invariant reader.names == columns and not reader.is_exact() and reader.separator_byte() == ','
@@ -89,6 +105,7 @@ fn read_lines(text: Str, required: [Str], optional: [Str]) -> List<Line> {
 
     // Each row that's been seen is among the lines, unless it has no data.
     invariant are_lines_of(lines, columns, seen)
+    invariant has_known_columns(lines, required, optional)
 
     line = read_line(reader.line, reader.names, reader.row)
     prove line.cells.any((name, _) => name != "note") == has_data(columns, reader.row)
@@ -114,7 +131,7 @@ fn column_names(header: [Text]) -> List<Text> { header.map(name => normal_name(n
 
 fn read_line(number: Int, columns: [Text], row: [Text]) -> Line {
   proved require row.size == columns.size and csv.are_nonempty_names_unique(columns)
-  claim if succeeds { has_cells_of(result, columns, row) }
+  claim if succeeds { has_cells_of(result, columns, row) and not result.has("") }
 
   var line = Line { number, cells: Map() }
   for at, name in columns {

@@ -8,7 +8,7 @@ const required: [Str] = ["fruit", "pack", "size", "method", "altitude", "minutes
 const optional: [Str] = ["add_minutes", "pressure"]
 
 pub fn read(text: Str, file_name: Str) -> List<Row> {
-  // A row has a time, and it has a pressure exactly if its method needs one.
+  // A row has a known pack style and a time, and it has a pressure exactly if its method needs one.
   claim if succeeds {
     every row in result { is_complete(row) }
   }
@@ -37,7 +37,8 @@ spec fn is_copy_of(row: Row, line: Line) -> Bool {
 }
 
 spec fn is_complete(row: Row) -> Bool {
-  row.minutes >= 1
+  row.kind.pack is "raw" | "hot"
+    and row.minutes >= 1
     and (row.pressure is not none) == (row.method is :dial_gauge | :weighted_gauge)
     and if row.pressure is some(pressure) { pressure.amount > 0 }
 }
