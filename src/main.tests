@@ -144,6 +144,13 @@ test "a mistake in a file stops the run, even in a row that no jar needs" with s
   })
 }
 
+test "a file that isn't UTF-8 stops the run, since two names could read as one" with scenarios {
+  with_tool(() => {
+    write_file("jars", concat([jars_text, "p", [u8(0xea)], "ches,hot,pint,1\n"]))
+    expect run_command("{usual} --altitude 0ft") == stopped("jars: it isn't UTF-8 text")
+  })
+}
+
 test "an escape code in a name stops the run, and isn't echoed" with scenarios {
   with_tool(() => {
     expect run_command("{usual} --altitude 0ft --holds 'cup\u{1b}c=3'")

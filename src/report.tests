@@ -39,6 +39,16 @@ test "a pressure keeps its digits and its unit" {
     == "dial-gauge at {shown} for 10 minutes"
 }
 
+test "a load's time and counts are printed whole, however large" (minutes: u32, count: jars.Count) {
+  loads: List<Load> = [
+    Load { settings: Settings { ..boil, minutes }, contents: [Jars { ..figs, count }] },
+  ]
+  lines =
+    write(Plan { loads, refusals: [] }, at_home).replace(",", "").lines().map(line => "{line}")
+  expect lines[3].starts_with("Load 1: water-bath for {minutes} minute")
+  expect lines[4] == "  {count} x pint figs raw pack"
+}
+
 test "each gap in the tables has its own reason" {
   (gap, reason) = each(
     (Gap.fruit, "the tables don't cover this fruit"),

@@ -21,3 +21,10 @@ test "a name ignores case and spacing, and nothing else" {
   expect read_name(kept) == kept
   expect read_name(each("", "  ")) is none
 }
+
+type Word = star | plums | halved | whole
+
+test "a name keeps all its words, in order" (first: Word, rest: List<Word>) {
+  words = [first.name] + rest.map(word => word.name)
+  expect read_name(words.join("  ").upper_ascii()) == words.join(" ")
+}
