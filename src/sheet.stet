@@ -78,7 +78,6 @@ fn read_lines(text: Str, required: [Str], optional: [Str]) -> List<Line> {
   spec body = csv.table_of(reader.remaining(), ',')
   reader.rename_columns(name => normal_name(name))
   prove csv.are_nonempty_names_unique(reader.names)
-  prove body == csv.table_of(reader.remaining(), ',')
   for name in reader.names {
     if not (name is "" | "note" or required.has(name) or optional.has(name)) {
       fail Mistake { line: reader.line, message: "unknown column \"{name}\"" }
@@ -99,16 +98,14 @@ fn read_lines(text: Str, required: [Str], optional: [Str]) -> List<Line> {
 
   spec var seen = List<List<Text>>()
   while reader.next() {
-    invariant reader.names == columns and not reader.is_exact() and reader.separator_byte() == ','
     invariant seen.size <= body.size and csv.table_of(reader.remaining(), ',') == body[seen.size..]
-    invariant csv.has_same_cells(seen, body[..seen.size])
 
-    // Each row that's been seen is among the lines, unless it has no data.
+    // The rows seen so far are the text's first rows. Each is among the lines, if it has data.
+    invariant csv.has_same_cells(seen, body[..seen.size])
     invariant are_lines_of(lines, columns, seen)
     invariant has_known_columns(lines, required, optional)
 
     line = read_line(reader.line, reader.names, reader.row)
-    prove line.cells.any((name, _) => name != "note") == has_data(columns, reader.row)
     proof one_more_row(lines, columns, seen, line, reader.row)
     spec seen = seen + [reader.row]
     if line.cells.any((name, _) => name != "note") { lines.push(line) }
@@ -118,10 +115,6 @@ fn read_lines(text: Str, required: [Str], optional: [Str]) -> List<Line> {
   prove csv.has_same_cells(seen, body)
   prove if csv.rows(text, ',') returns rows and rows.size > 0 {
     rows[0] == header and rows[1..] == seen
-  } by {
-    if csv.rows(text, ',') returns rows {
-      same_cells(rows, [header] + seen, csv.table_of(csv.without_bom(text, true), ','))
-    }
   }
 
   lines

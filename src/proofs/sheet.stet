@@ -3,10 +3,6 @@ part of sheet
 
 import csv
 
-proof fn same_cells(a: [List<Text>], b: [List<Text>], cells: [List<List<u8>>]) {
-  claim if csv.has_same_cells(a, cells) and csv.has_same_cells(b, cells) { a == b }
-}
-
 proof fn one_more_row(
   lines: [Line],
   columns: [Text],
