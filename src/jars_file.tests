@@ -28,6 +28,21 @@ test "a note that runs over several lines is part of one row" {
   expect mistake(text.replace("Bo\"", "Bo")) == "2: a quote isn't closed"
 }
 
+fn with_cell(cells: [Str], at: Int, cell: Str) -> Text {
+  (cells[..at] + [cell] + cells[at..]).join(",")
+}
+
+test "ditto marks in the notes don't swallow a line" {
+  at = each(0..=4)
+  ditto = with_cell(["figs", "raw", "pint", "1"], at, "\"")
+  plain = with_cell(["plums", "hot", "pint", "2"], at, "")
+  newline = each("\n", "\r\n")
+  between = each("", plain + newline)
+  text = with_cell(["fruit", "pack", "size", "count"], at, "note")
+    + "{newline}{ditto}{newline}{between}{ditto}"
+  expect mistake(text) == "2: the quotes around this note take in the next row"
+}
+
 test "an unknown pack style is kept, to be refused later" {
   expect read(header + "figs,dry,pint,1") == [pints(1, "figs", "dry")]
 }

@@ -130,6 +130,10 @@ fn read_line(number: Int, columns: [Text], row: [Text]) -> Line {
   for at, name in columns {
     invariant has_cells_of(line, columns[..at], row[..at])
 
+    if name == "note" and hides_a_row(row[at], at, columns.size) {
+      fail line.mistake("the quotes around this note take in the next row")
+    }
+
     cell = unicode.trim(row[at])
     if cell.is_empty() { continue }
     if name.is_empty() {
@@ -140,6 +144,14 @@ fn read_line(number: Int, columns: [Text], row: [Text]) -> Line {
   }
 
   line
+}
+
+// Ditto marks in two rows' notes make one quoted cell, which is valid CSV. It can be told from a
+// real note, because it holds the rest of the first row's cells and the start of the last row's.
+fn hides_a_row(note: Str, at: Int, column_count: Int) -> Bool {
+  (first, some(rest)) = note.cut('\n') else return false
+  last = rest.cut_last('\n').1 else rest
+  first.count(",") == column_count - at - 1 and last.count(",") == at
 }
 
 pub fn Line.mistake(self, message: Str) -> Mistake { Mistake { line: @number, message } }
