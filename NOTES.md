@@ -13,11 +13,12 @@
 1. No jar gets a guessed setting. Its method, time and pressure come from a table row for its fruit,
    pack style and size, at my altitude.
 2. A jar is refused, with a reason, if the tables don't cover it, if they disagree about it, or if
-   the canner doesn't hold its size. No other jar is refused.
+   the canner doesn't hold its size. No other jar is refused, and the reason is true.
 3. Jars share a load only when their adjusted settings match exactly.
 4. Every load fits in my canner, and none is empty.
 5. Every jar ends up in exactly one load or among the refusals.
 6. A mistake in my files or options stops the run. It never turns into a plan.
+7. No line break or escape code from my files or options gets into the plan.
 
 ## Other rules
 - A band includes both its ends, but `above 6000 ft` leaves out 6000 ft. `0-1000 ft` doesn't cover
@@ -28,7 +29,12 @@
 - A larger jar's time, or a similar fruit's, is never used in place of a missing row.
 - An unknown pack style refuses those jars. In a table, it's a mistake.
 - A blank required cell, an unknown column or a bad row stops the run, even if no jar needs that row.
+- A row with nothing but a note is passed over. A note may run over several lines, but one that
+  seems to take in the next row, as two ditto marks (`"`) do, is a mistake.
+- In a name, a no-break space is spacing. A tab, a line break or another control character inside
+  one is a mistake.
 - Lines for the same kind of jar are added together. Names are printed in lower case.
 - Loads with the same settings come together, in the order in which the jars file first needs them.
-- If `--altitude` or `--method` is given twice, the last counts, and the plan shows what it used. A
-  size that's given twice in `--holds` is a mistake.
+- If `--altitude` or `--method` is given twice, the last counts, and the plan shows what it used,
+  unless there are no jars. The earlier one still has to be valid. A size that's given twice in
+  `--holds` is a mistake.

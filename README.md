@@ -45,17 +45,42 @@ fruits and sizes are your own, and have to match apart from case and spacing.
 | `pressure` | for the two gauge methods only: the pressure at this altitude, as `11 psi` or `76 kPa` |
 
 ## What's proved
-For any jars, tables, altitude and canner, once they've been read:
+**Reading a file,** whenever it's accepted:
+- No CSV row is dropped, added or changed, except that spaces around cells are trimmed, and a row
+  with nothing but a note is passed over. No filled cell is in an unknown column.
+- Each kind of jar has the total that its lines give, and no line's jars go missing.
+- Each table line becomes one row, whose values come from its own cells. The row is for raw or hot
+  pack, has a time, and has a pressure exactly if its method needs one.
+- The names of your jars hold no line break, escape code or other control character.
+
+**Planning,** for any jars, tables, altitude and canner:
 - A jar in a load is covered by a table row, and every row that covers it gives exactly that load's
   method, pressure and adjusted time. With `--method`, only that method's rows count.
 - A jar is refused only if no row covers it, two that do disagree, or the canner doesn't hold its size.
+- A refusal's reason is true. If no row covers the jar, it names the first thing that the tables
+  lack, of fruit, pack, size, method and altitude. Putting the reason into words is only tested.
 - No load is empty, a load's jars add up to no more than the whole canner, and it never has more of
   one size than the canner holds.
 - For each kind of jar, the loads and the refusals add up to the number that you have.
 
-Also, each table row that's read has a time, and has a pressure exactly if its method needs one.
+**The command:**
+- The plan is made from the jars that were read, every row that was read from the tables, and just
+  the sizes and counts in `--holds`.
+- If a file can't be read, or a mistake is found in it or in `--holds`, no plan is printed and the
+  exit code is 2. Otherwise the plan is written once, and the exit code is 0, 1 or 3 as above.
 
 ## What's only tested
-Reading the files and options, which reason a refusal gives, printing the plan, and the exit codes.
-So is filling the loads well: jars of one size and setting take the fewest loads possible, while
-mixed sizes go largest first and may not. Overflow and indexes are checked at run time.
+The proofs stop at these:
+- What a cell's text means: which names count as the same, and how a method, an altitude, a band or
+  a pressure is spelled.
+- That a good file is accepted, any mistakes beyond those above, and the messages and line numbers.
+  That includes noticing ditto marks in the notes, which CSV reads as one long cell.
+- Parsing the options, which `--altitude` or `--method` counts, and opening the files that they name.
+- Turning the plan into text, the order of its loads, and keeping escape codes in a file's name out
+  of it.
+- Filling the loads well: jars of one size and setting take the fewest loads possible, while mixed
+  sizes go largest first and may not.
+
+One test compares the whole command, from generated files to the printed plan, with a plain model,
+and a script checks the printed plan for a million jars. Overflow and indexes are checked at run
+time. It isn't proved that a run finishes: the plan is held in memory, so billions of jars won't fit.
