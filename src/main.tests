@@ -128,6 +128,28 @@ test "a no-break space doesn't hide a row that disagrees" with scenarios {
   })
 }
 
+test "stray quotes don't hide a table row that asks for longer" with scenarios {
+  table = """
+    fruit,pack,size,method,altitude,minutes,note
+    figs,hot,pint,water-bath,0-1000 ft,10,"Old Book, page 2
+    figs,hot,pint,water-bath,0-1000 ft,45,headspace 1/2"
+
+    """
+  with_tool(() => {
+    write_file("boiling", table)
+    expect run_command("{usual} --altitude 0ft")
+      == stopped("boiling:2: the quotes around this note take in the next row")
+  })
+}
+
+test "ditto marks under a fruit don't lose a line's jars" with scenarios {
+  with_tool(() => {
+    write_file("jars", jars_text + "\",raw,pint,2\n\",hot,pint,3\n")
+    expect run_command("{usual} --altitude 0ft")
+      == stopped("jars:4: the quotes around this fruit take in the next row")
+  })
+}
+
 test "a mistake in a file stops the run, even in a row that no jar needs" with scenarios {
   with_tool(() => {
     write_file("other", header + "pears,raw,quart,dial-gauge,0-1000 ft,20,,\n")
