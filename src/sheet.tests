@@ -28,3 +28,47 @@ test "a name keeps all its words, in order" (first: Word, rest: List<Word>) {
   words = [first.name] + rest.map(word => word.name)
   expect read_name(words.join("  ").upper_ascii()) == words.join(" ")
 }
+
+const jar_columns: [Str] = ["fruit", "pack", "size", "count"]
+
+fn with_note(cells: [Str], at: Int, note: Str) -> List<Text> {
+  (cells[..at] + [note] + cells[at..]).map(cell => "{cell}")
+}
+
+// Returns how many rows were read, or none if the file has a mistake.
+fn count_read(note_at: Int, rows: [List<Text>]) -> Int? {
+  header = with_note(jar_columns, note_at, "note")
+  text = header.join(",") + "\n" + rows.map(row => row.join(",")).join("\n")
+  lines = read(text, jar_columns) catch _ { return none }
+  lines.size
+}
+
+test "wherever two stray quotes are, every line is read or the run stops" {
+  note_at = each(0..=4)
+  note = each("", "ripe", "ripe, soft", "a, b, c, d, e")
+  plain = with_note(["figs", "raw", "pint", "1"], note_at, note)
+  for opens in 0..=4 {
+    for closes in 0..=4 {
+      for count in 2..=3 {
+        var rows = List.filled(count, plain)
+        rows[0][opens] = "\"{plain[opens]}"
+        rows[count - 1][closes] = "{plain[closes]}\""
+        if count_read(note_at, rows) is some(found) { expect found == count }
+
+        // The quotes don't hide a row that has lost a cell, either.
+        for lost in 0..=4 {
+          var short = copy rows
+          _ = short[1].remove(lost)
+          if count_read(note_at, short) is some(found) { expect found == count }
+        }
+      }
+    }
+  }
+}
+
+test "a real note may have several lines, in any column" {
+  note_at = each(0..=4)
+  note = each("for Ann\nand Bo", "for Ann,\nBo,\nCy,\nDi,\nand Ed", "ripe, soft\r\nred, small\n")
+  row = with_note(["figs", "raw", "pint", "1"], note_at, "\"{note}\"")
+  expect count_read(note_at, [row]) == 1
+}
