@@ -29,8 +29,10 @@
 - A larger jar's time, or a similar fruit's, is never used in place of a missing row.
 - An unknown pack style refuses those jars. In a table, it's a mistake.
 - A blank required cell, an unknown column or a bad row stops the run, even if no jar needs that row.
-- A row with nothing but a note is passed over. A note may run over several lines, but one that
-  seems to take in the next row, as two ditto marks (`"`) do, is a mistake.
+- A row with nothing but a note is passed over.
+- A note may run over several lines. But any cell that does, and has enough commas to hide a row's
+  required cells, is a mistake, since two stray quotes or ditto marks (`"`) look the same. For a note
+  in the last column, that's three commas on a line after its first, or five in a table.
 - In a name, a no-break space is spacing. A tab, a line break or another control character inside
   one is a mistake.
 - Lines for the same kind of jar are added together. Names are printed in lower case.

@@ -105,7 +105,7 @@ fn read_lines(text: Str, required: [Str], optional: [Str]) -> List<Line> {
     invariant are_lines_of(lines, columns, seen)
     invariant has_known_columns(lines, required, optional)
 
-    line = read_line(reader.line, reader.names, reader.row)
+    line = read_line(reader.line, reader.names, reader.row, required.size)
     proof one_more_row(lines, columns, seen, line, reader.row)
     spec seen = seen + [reader.row]
     if line.cells.any((name, _) => name != "note") { lines.push(line) }
@@ -122,7 +122,7 @@ fn read_lines(text: Str, required: [Str], optional: [Str]) -> List<Line> {
 
 fn column_names(header: [Text]) -> List<Text> { header.map(name => normal_name(name)) }
 
-fn read_line(number: Int, columns: [Text], row: [Text]) -> Line {
+fn read_line(number: Int, columns: [Text], row: [Text], required_count: Int) -> Line {
   proved require row.size == columns.size and csv.are_nonempty_names_unique(columns)
   claim if succeeds { has_cells_of(result, columns, row) and not result.has("") }
 
@@ -130,14 +130,14 @@ fn read_line(number: Int, columns: [Text], row: [Text]) -> Line {
   for at, name in columns {
     invariant has_cells_of(line, columns[..at], row[..at])
 
-    if name == "note" and hides_a_row(row[at], at, columns.size) {
-      fail line.mistake("the quotes around this note take in the next row")
-    }
-
     cell = unicode.trim(row[at])
     if cell.is_empty() { continue }
     if name.is_empty() {
       fail line.mistake("\"{cell}\" is in a column that has no name")
+    }
+
+    if hides_a_row(row[at], at, columns.size, required_count) {
+      fail line.mistake("the quotes around this {name} take in the next row")
     }
 
     line.cells[name] = cell
@@ -146,12 +146,18 @@ fn read_line(number: Int, columns: [Text], row: [Text]) -> Line {
   line
 }
 
-// Ditto marks in two rows' notes make one quoted cell, which is valid CSV. It can be told from a
-// real note, because it holds the rest of the first row's cells and the start of the last row's.
-fn hides_a_row(note: Str, at: Int, column_count: Int) -> Bool {
-  (first, some(rest)) = note.cut('\n') else return false
-  last = rest.cut_last('\n').1 else rest
-  first.count(",") == column_count - at - 1 and last.count(",") == at
+// Stray quotes on two lines, such as ditto marks, make one quoted cell, which is valid CSV. It can
+// be told from a real cell of several lines, because it has taken in enough cells to make a row.
+fn hides_a_row(cell: Str, at: Int, column_count: Int, required_count: Int) -> Bool {
+  commas = cell.split('\n').map(line => line.count(","))
+  if commas.size < 2 { return false }
+
+  // It would start with the rest of one row and end with the start of another. Any lines between
+  // those would be whole rows.
+  last = commas.size - 1
+  at_ends = min(commas[0], column_count - at - 1) + min(commas[last], at)
+  most_commas = max(at_ends, commas[1..last].max() else 0)
+  most_commas + 1 >= required_count
 }
 
 pub fn Line.mistake(self, message: Str) -> Mistake { Mistake { line: @number, message } }

@@ -43,7 +43,7 @@ fn count_read(note_at: Int, rows: [List<Text>]) -> Int? {
   lines.size
 }
 
-test "wherever two stray quotes are, every line is read or the run stops" {
+test "wherever two stray quotes join two rows, the run stops" {
   note_at = each(0..=4)
   note = each("", "ripe", "ripe, soft", "a, b, c, d, e")
   plain = with_note(["figs", "raw", "pint", "1"], note_at, note)
@@ -53,13 +53,13 @@ test "wherever two stray quotes are, every line is read or the run stops" {
         var rows = List.filled(count, plain)
         rows[0][opens] = "\"{plain[opens]}"
         rows[count - 1][closes] = "{plain[closes]}\""
-        if count_read(note_at, rows) is some(found) { expect found == count }
+        expect count_read(note_at, rows) is none
 
         // The quotes don't hide a row that has lost a cell, either.
         for lost in 0..=4 {
           var short = copy rows
           _ = short[1].remove(lost)
-          if count_read(note_at, short) is some(found) { expect found == count }
+          expect count_read(note_at, short) is none
         }
       }
     }
