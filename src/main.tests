@@ -128,6 +128,14 @@ test "a no-break space doesn't hide a row that disagrees" with scenarios {
   })
 }
 
+test "a soft hyphen doesn't hide a row that asks for longer" with scenarios {
+  with_tool(() => {
+    write_file("other", header + "plu\u{ad}ms,raw,quart,water-bath,0-1000 ft,45,,\n")
+    expect run_command("{usual} --table other --altitude 0ft").stdout
+      .ends_with("raw pack: the rows at boiling:4 and other:2 give different settings\n")
+  })
+}
+
 test "stray quotes don't hide a table row that asks for longer" with scenarios {
   table = """
     fruit,pack,size,method,altitude,minutes,note
