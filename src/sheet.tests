@@ -22,6 +22,25 @@ test "a name ignores case and spacing, and nothing else" {
   expect read_name(each("", "  ")) is none
 }
 
+test "no invisible character and no kind of space makes a different name" {
+  for code in 0..=0x10_ffff {
+    c = Char.of(u32(code)) else continue
+    if not (c.is_space() or unicode.is_default_ignorable(c)) { continue }
+
+    name = read_name("{c}star {c} plu{c}ms{c}")
+    if c.is_unsafe_to_print() {
+      expect name is none
+    } else if c.is_space() {
+      expect name == "star plu ms"
+    } else {
+      expect name == "star plums"
+      expect read_name("pe{c}\u{302}ches") == "pêches"
+    }
+
+    expect read_name("{c}") is none
+  }
+}
+
 type Word = star | plums | halved | whole
 
 test "a name keeps all its words, in order" (first: Word, rest: List<Word>) {
