@@ -35,7 +35,9 @@
   in the last column, that's three commas on a line after its first, or five in a table.
 - In a name, a no-break space is spacing. A tab, a line break or another control character inside
   one is a mistake.
-- Lines for the same kind of jar are added together. Names are printed in lower case.
+- Lines for the same kind of jar are added together. Names are printed as they're compared: in
+  lower case, with `ß` as `ss`, and without invisible characters. `I` always pairs with `i`, even in
+  Turkish.
 - Loads with the same settings come together, in the order in which the jars file first needs them.
 - If `--altitude` or `--method` is given twice, the last counts, and the plan shows what it used,
   unless there are no jars. The earlier one still has to be valid. A size that's given twice in

@@ -28,7 +28,8 @@ options (with no plan), and 3 if the plan couldn't be written.
 
 ## The files
 Both are CSV in UTF-8, with a header row, and may have a `note` column, which is ignored. Names of
-fruits and sizes are your own, and have to match apart from case and spacing.
+fruits and sizes are your own, and have to match apart from case, spacing and invisible characters,
+such as the soft hyphens in pasted text.
 
 **Jars** have the columns `fruit`, `pack`, `size` and `count`.
 

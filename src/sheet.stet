@@ -199,11 +199,18 @@ pub fn read_name(text: Str) -> Text? {
   name
 }
 
-// Only case and spacing are ignored. Matching names that are merely alike would be guessing.
+// Only case, spacing and invisible characters are ignored. Matching names that are merely alike
+// would be guessing.
 fn normal_name(text: Str) -> Text {
-  key = unicode.name_key(text)
+  visible = unicode.split_where(text, is_invisible).join("")
+  key = unicode.name_key(visible)
 
   // A tab or a line break isn't spacing. It stays in, so that the name is turned away.
   if key.chars.any(c => c.is_unsafe_to_print()) { return key }
   unicode.words(key).join(" ")
+}
+
+// A mark that reorders text does show, by what it does to its neighbors.
+fn is_invisible(c: Char) -> Bool {
+  unicode.is_default_ignorable(c) and not c.is_unsafe_to_print()
 }

@@ -13,7 +13,7 @@ test "a name can't hold anything that a terminal would act on" {
   }
 }
 
-test "a name ignores case and spacing, and nothing else" {
+test "a name ignores case and spacing, and nothing else that shows" {
   expect read_name(each("star plums", "  STAR   Plums ")) == "star plums"
   expect read_name("star{each("\u{a0}", " \u{202f}", "\u{3000}")}plums") == "star plums"
   expect read_name(each("PÊCHES", "pe\u{302}ches")) == "pêches"
