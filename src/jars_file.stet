@@ -24,6 +24,9 @@ spec fn count_tallied(kind: Kind, counts: Map<Kind, Count>) -> Int {
 
 // Lines for the same kind of jar are added together.
 pub fn read(text: Str) -> List<Jars> {
+  // A broken file never passes for one with no jars.
+  claim if sheet.read(text, columns) fails _ { fails }
+
   // There are as many jars of each kind as the file's lines give.
   claim if succeeds and sheet.read(text, columns) returns lines {
     every kind: Kind { count_of(kind, result) == count_listed(kind, lines) }

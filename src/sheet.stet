@@ -58,6 +58,11 @@ spec fn has_known_columns(lines: [Line], required: [Str], optional: [Str]) -> Bo
 // A column that isn't listed is a mistake, because a misspelled "add_minutes" that was passed over
 // would shorten every time in the file. Any file may have a "note" column.
 pub fn read(text: Str, required: [Str], optional: [Str] = []) -> List<Line> {
+  // `is_whole_sheet` says nothing of text that isn't CSV, so no error may be passed over.
+  claim if succeeds {
+    read_lines never failed and csv.named_reader never failed and csv.Reader.next never failed
+  }
+
   claim if succeeds {
     is_whole_sheet(result, text) and has_known_columns(result, required, optional)
   }

@@ -8,6 +8,9 @@ const required: [Str] = ["fruit", "pack", "size", "method", "altitude", "minutes
 const optional: [Str] = ["add_minutes", "pressure"]
 
 pub fn read(text: Str, file_name: Str) -> List<Row> {
+  // A broken file never passes for one with no rows.
+  claim if sheet.read(text, required, optional) fails _ { fails }
+
   // A row has a known pack style and a time, and it has a pressure exactly if its method needs one.
   claim if succeeds {
     every row in result { is_complete(row) }
