@@ -82,6 +82,19 @@ fn make_plan(options: Options) -> planner.Plan {
       and table_file.read never failed
   }
 
+  // What's parsed is all of the text that was just read.
+  claim before jars_file.read(text) { last io.read_text returned whole and whole == text }
+  claim before table_file.read(text, _) { last io.read_text returned whole and whole == text }
+
+  // The jars come from the file that was named for them, and no table's file goes unread.
+  claim before jars_file.read(_) {
+    last io.read_text(path) returned _ and path == options.jars.path()
+  }
+
+  claim if succeeds {
+    every file in options.tables { io.read_text(file.path()) returned _ }
+  }
+
   // The plan is the planner's, for the jars and the canner that were read.
   claim planner.plan.calls.size <= 1
   claim if succeeds { last planner.plan returned plan and plan == result }
@@ -120,6 +133,9 @@ fn main() -> u8 {
   claim before io.write_stdout(text) {
     any make_plan(options) returned plan { text == report.write(plan, options.conditions()) }
   }
+
+  // The options are used as they were parsed.
+  claim before make_plan(options) { last cli.read<Options> returned typed and typed == options }
 
   // A plan that was made is written, and the exit code says how it went.
   claim after make_plan(_) returned _ { io.write_stdout called }
