@@ -37,7 +37,9 @@ pub fn plan(harvest: [Jars], rows: [Row], conditions: Conditions, canner: Canner
   claim every load in result.loads {
     every jars in load.contents {
       every row in rows {
-        if tables.covers(row, jars.kind, conditions) { load.settings.minutes >= row.minutes }
+        if tables.covers(row, jars.kind, conditions) {
+          load.settings.minutes >= row.minutes + row.added_minutes
+        }
       }
     }
   }
