@@ -174,6 +174,16 @@ test "a mistake in a file stops the run, even in a row that no jar needs" with s
   })
 }
 
+test "a long message is printed whole" with scenarios {
+  name = "n".repeat(250)
+  column = "c".repeat(5000)
+  with_tool(() => {
+    write_file(name, "{column}\n")
+    expect run_command("{usual} --altitude 0ft --table {name}")
+      == stopped("{name}:1: unknown column \"{column}\"")
+  })
+}
+
 test "a file that isn't UTF-8 stops the run, since two names could read as one" with scenarios {
   with_tool(() => {
     write_file("jars", concat([jars_text, "p", [u8(0xea)], "ches,hot,pint,1\n"]))
