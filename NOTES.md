@@ -8,6 +8,12 @@
   more loads.
 - **What if the tables give two answers for one jar?** It's refused. Taking the longer time would be
   a guess about which row is the mistake.
+- **Should there be a limit on a day's jars?** The spec gives none, so there's none. The plan is held
+  in memory, at about 36 MB for each million jars in loads of nine, so a count that's mistyped in the
+  billions uses up the memory. With a limit, it would be reported as a mistake in its line.
+- **May a note run over several lines?** It may, so stray quotes have to be told from real ones by
+  counting commas. That turns away a few real notes, and can miss a swallowed line that has fewer
+  cells than there are required columns. The alternative is that every row is one line.
 
 ## Rules that must always hold
 1. No jar gets a guessed setting. Its method, time and pressure come from a table row for its fruit,

@@ -47,6 +47,7 @@ such as the soft hyphens in pasted text.
 
 ## What's proved
 **Reading a file,** whenever it's accepted:
+- No error in its CSV was passed over.
 - No CSV row is dropped, added or changed, except that spaces around cells are trimmed, and a row
   with nothing but a note is passed over. No filled cell is in an unknown column.
 - Each kind of jar has the total that its lines give, and no line's jars go missing.
@@ -65,6 +66,7 @@ such as the soft hyphens in pasted text.
 - For each kind of jar, the loads and the refusals add up to the number that you have.
 
 **The command:**
+- A plan is only made once the jars file and every `--table` have been read, and parsed whole.
 - The plan is made from the jars that were read, every row that was read from the tables, and just
   the sizes and counts in `--holds`.
 - If a file can't be read, or a mistake is found in it or in `--holds`, no plan is printed and the
@@ -75,8 +77,8 @@ The proofs stop at these:
 - What a cell's text means: which names count as the same, and how a method, an altitude, a band or
   a pressure is spelled.
 - That a good file is accepted, any mistakes beyond those above, and the messages and line numbers.
-  That includes noticing ditto marks in the notes, which CSV reads as one long cell.
-- Parsing the options, which `--altitude` or `--method` counts, and opening the files that they name.
+  That includes noticing stray quotes or ditto marks, which make CSV read several lines as one row.
+- Parsing the options, and which `--altitude` or `--method` counts.
 - Turning the plan into text, the order of its loads, and keeping escape codes in a file's name out
   of it.
 - Filling the loads well: jars of one size and setting take the fewest loads possible, while mixed
@@ -85,3 +87,4 @@ The proofs stop at these:
 One test compares the whole command, from generated files to the printed plan, with a plain model,
 and a script checks the printed plan for a million jars. Overflow and indexes are checked at run
 time. It isn't proved that a run finishes: the plan is held in memory, so billions of jars won't fit.
+Each kind of jar is compared with every table row, which takes seconds for 10,000 kinds and 30,000 rows.
