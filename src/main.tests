@@ -150,6 +150,47 @@ test "stray quotes don't hide a table row that asks for longer" with scenarios {
   })
 }
 
+test "stray quotes don't hide a table row that has lost a cell" with scenarios {
+  table = """
+    fruit,pack,size,method,altitude,minutes,note
+    figs,hot,pint,water-bath,0-1000 ft,10,"Old Book
+    figs,hot,pint,0-1000 ft,45"
+
+    """
+  with_tool(() => {
+    write_file("boiling", table)
+    expect run_command("{usual} --altitude 500ft")
+      == stopped("boiling:2: a cell must stay on one line")
+  })
+}
+
+test "a line break in a note, a heading or an empty cell stops the run" with scenarios {
+  jars = "fruit,pack,size,count,note\nfigs,hot,pint,4,"
+  rows = "fruit,pack,size,method,altitude,minutes,note\nplums,hot,pint,steam,0-1000 ft,20,\n"
+  (file, line, text) = each(
+    ("jars", 2, jars + "\"\rplums,hot,pint,3,\"\n"),
+    ("jars", 4, jars + "\n\n,,,,\"from the orchard\nby the gate\"\nplums,hot,pint,3,\n"),
+    ("jars", 1, "fruit,pack,size,count,\"note\n\"\nfigs,hot,pint,4,ripe\n"),
+    ("boiling", 3, rows + "figs,hot,pint,water-bath,0-1000 ft,20,\"\n\"\n"),
+  )
+  with_tool(() => {
+    write_file(file, text)
+    expect run_command("{usual} --altitude 500ft")
+      == stopped("{file}:{line}: a cell must stay on one line")
+  })
+}
+
+test "quotes on one line may hold commas and doubled quotes" with scenarios {
+  jars = "fruit,pack,size,count,note\r\n"
+    + "figs,hot,pint,10,\"cloves, ginger, mace, lemon, and 1/2\"\" headspace\"\r\n\r\n"
+    + "plums,raw,quart,2,\r\n"
+  with_tool(() => {
+    plain = run_command("{usual} --altitude 500ft")
+    write_file("jars", jars)
+    expect run_command("{usual} --altitude 500ft") == CommandResult { stdout: plain.stdout }
+  })
+}
+
 test "ditto marks under a fruit don't lose a line's jars" with scenarios {
   with_tool(() => {
     write_file("jars", jars_text + "\",raw,pint,2\n\",hot,pint,3\n")
