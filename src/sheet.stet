@@ -55,6 +55,17 @@ spec fn has_known_columns(lines: [Line], required: [Str], optional: [Str]) -> Bo
   }
 }
 
+// CSV joins lines only inside a cell, so if no cell has a line break, each row is one line.
+spec fn has_rows_of_one_line(text: Str) -> Bool {
+  if csv.rows(text, ',') returns rows {
+    every row in rows { is_one_line(row) }
+  }
+}
+
+spec fn is_one_line(row: [Text]) -> Bool {
+  every cell in row { not cell.has('\n') and not cell.has('\r') }
+}
+
 // A column that isn't listed is a mistake, because a misspelled "add_minutes" that was passed over
 // would shorten every time in the file. Any file may have a "note" column.
 pub fn read(text: Str, required: [Str], optional: [Str] = []) -> List<Line> {
@@ -66,6 +77,9 @@ pub fn read(text: Str, required: [Str], optional: [Str] = []) -> List<Line> {
   claim if succeeds {
     is_whole_sheet(result, text) and has_known_columns(result, required, optional)
   }
+
+  // The harm: no line is read as part of another line's cell.
+  claim if succeeds { has_rows_of_one_line(text) }
 
   read_lines(text, required, optional) catch csv.ParseError(e) {
     fail Mistake { line: e.line, message: "{e.kind.message()}" }

@@ -91,3 +91,75 @@ test "a real note may have several lines, in any column" {
   row = with_note(["figs", "raw", "pint", "1"], note_at, "\"{note}\"")
   expect count_read(note_at, [row]) == 1
 }
+
+table Cell | typed: Str {
+  blank    | ""
+  plain    | "figs"
+  quoted   | `"ripe, 1/2"" across"`
+  opening  | `"Old Book`
+  closing  | `1/2"`
+  ditto    | `"`
+  two      | "figs,ripe"
+}
+
+table Ending | typed: Str {
+  lf         | "\n"
+  crlf       | "\r\n"
+}
+
+// A line with no second cell is a blank line, or one that's too short.
+type Typed = List<(Cell, Cell?, Ending)> where it.size <= 5
+
+// Returns each row's line and cells, or else the line that has a mistake.
+fn outcome(body: Str) -> (List<(Int, Map<Text, Text>)>, Int?) {
+  lines = read("fruit,note\n{body}", ["fruit"]) catch e { return ([], e.line) }
+  (lines.map(line => (line.number, line.cells)), none)
+}
+
+fn check_line_by_line(typed: [(Cell, Cell?, Ending)]) {
+  lines = typed.map(((first, second, ending)) => {
+    rest = if second is some(cell) { ",{cell.typed}" } else { "" }
+    "{first.typed}{rest}{ending.typed}"
+  })
+
+  // Each line is read with blank lines in place of the others.
+  alone = List.filled_by(lines.size, at => outcome("\n".repeat(at) + lines[at]))
+  expect outcome(lines.join("")) == match alone.first_where(one => one.1 is not none) {
+    some(first_mistake) => first_mistake
+    none => (alone.flat_map(one => one.0), none)
+  }
+}
+
+test "a file reads as its lines do, each by itself" (typed: Typed) { check_line_by_line(typed) }
+
+test "no line changes how the next is read" {
+  seconds = [none] + Cell.all.map(cell => some(cell))
+  for a in Cell.all {
+    for b in seconds {
+      for c in Cell.all {
+        for d in seconds { check_line_by_line([(a, b, :lf), (c, d, :lf)]) }
+      }
+    }
+  }
+}
+
+test "a line break in any cell is reported at the line on which its quote opens" {
+  (before, after) = each(("", ""), ("a", ""), ("", "b"), (" ", " "), ("a,\"\",a", "b,b,b,b,b"))
+  broken = "\"{before}{each("\n", "\r", "\r\n", "\n\n")}{after}\""
+  header = ["fruit", "pack", "size", "count", "note", ""]
+  rows = [header, ["figs", "raw", "pint", "1", "\"a, b\"", ""], ["", "", "", "", "", ""]]
+  for row in 0..rows.size {
+    for column in 0..header.size {
+      // A swallowed line often leaves the row with other faults, which mustn't be blamed.
+      for cell in ["{broken}", "{broken}x", "{broken},x", "{broken},{broken}", "{broken},x\""] {
+        var cells = rows.map(given => given.map(text => "{text}"))
+        cells[row][column] = cell
+        text = "\u{feff}\n" + cells.map(line => line.join(",")).join("\r\n\n")
+        expect read(text, jar_columns) fails Mistake {
+          line: 2 + 2 * row,
+          message: "a cell must stay on one line",
+        }
+      }
+    }
+  }
+}
