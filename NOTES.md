@@ -11,9 +11,6 @@
 - **Should there be a limit on a day's jars?** The spec gives none, so there's none. The plan is held
   in memory, at about 36 MB for each million jars in loads of nine, so a count that's mistyped in the
   billions uses up the memory. With a limit, it would be reported as a mistake in its line.
-- **May a note run over several lines?** It may, so stray quotes have to be told from real ones by
-  counting commas. That turns away a few real notes, and can miss a swallowed line that has fewer
-  cells than there are required columns. The alternative is that every row is one line.
 
 ## Rules that must always hold
 1. No jar gets a guessed setting. Its method, time and pressure come from a table row for its fruit,
@@ -25,6 +22,8 @@
 5. Every jar ends up in exactly one load or among the refusals.
 6. A mistake in my files or options stops the run. It never turns into a plan.
 7. No line break or escape code from my files or options gets into the plan.
+8. If I get a plan, each line of my files was read by itself, and never as part of another line's
+   cell.
 
 ## Other rules
 - A band includes both its ends, but `above 6000 ft` leaves out 6000 ft. `0-1000 ft` doesn't cover
@@ -36,11 +35,11 @@
 - An unknown pack style refuses those jars. In a table, it's a mistake.
 - A blank required cell, an unknown column or a bad row stops the run, even if no jar needs that row.
 - A row with nothing but a note is passed over.
-- A note may run over several lines. But any cell that does, and has enough commas to hide a row's
-  required cells, is a mistake, since two stray quotes or ditto marks (`"`) look the same. For a note
-  in the last column, that's three commas on a line after its first, or five in a table.
-- In a name, a no-break space is spacing. A tab, a line break or another control character inside
-  one is a mistake.
+- A cell with a line break is reported at the line on which its quote opens, even if it spoils the
+  CSV further on. A quote that never closes, and a lone carriage return outside quotes, have their
+  own messages.
+- In a name, a no-break space is spacing. A tab or another control character inside one is a
+  mistake.
 - Lines for the same kind of jar are added together. Names are printed as they're compared: in
   lower case, with `ß` as `ss`, and without invisible characters. `I` always pairs with `i`, even in
   Turkish.

@@ -31,6 +31,10 @@ Both are CSV in UTF-8, with a header row, and may have a `note` column, which is
 fruits and sizes are your own, and have to match apart from case, spacing and invisible characters,
 such as the soft hyphens in pasted text.
 
+**A row is one line.** A cell that holds a line feed or a carriage return is a mistake, even in a
+note or a heading, since stray quotes could otherwise hide a row. A quoted cell may hold commas and
+doubled quotes. Lines may end in LF or CRLF, and blank lines are passed over.
+
 **Jars** have the columns `fruit`, `pack`, `size` and `count`.
 
 **A table** has a row for each fruit, pack, size, method and band of altitude:
@@ -48,6 +52,7 @@ such as the soft hyphens in pasted text.
 ## What's proved
 **Reading a file,** whenever it's accepted:
 - No error in its CSV was passed over.
+- No cell or heading holds a line feed or a carriage return, so no line is part of another's cell.
 - No CSV row is dropped, added or changed, except that spaces around cells are trimmed, and a row
   with nothing but a note is passed over. No filled cell is in an unknown column.
 - Each kind of jar has the total that its lines give, and no line's jars go missing.
@@ -77,7 +82,6 @@ The proofs stop at these:
 - What a cell's text means: which names count as the same, and how a method, an altitude, a band or
   a pressure is spelled.
 - That a good file is accepted, any mistakes beyond those above, and the messages and line numbers.
-  That includes noticing stray quotes or ditto marks, which make CSV read several lines as one row.
 - Parsing the options, and which `--altitude` or `--method` counts.
 - Turning the plan into text, the order of its loads, and keeping escape codes in a file's name out
   of it.

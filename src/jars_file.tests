@@ -21,10 +21,13 @@ test "lines for the same kind of jar are added together" {
     == [pints(5, "star plums", "hot"), pints(1, "figs", "raw")]
 }
 
-test "a note that runs over several lines is part of one row" {
+test "a note that runs over several lines is a mistake" {
   text = "fruit,pack,size,count,note\nfigs,raw,pint,1,\"for Ann,\nand Bo\"\nplums,hot,pint,2,\n"
-  expect read(text) == [pints(1, "figs", "raw"), pints(2, "plums", "hot")]
-  expect mistake(text + "figs,raw,pint,,") == "5: count is blank"
+  expect mistake(text) == "2: a cell must stay on one line"
+
+  joined = text.replace("Ann,\n", "Ann, ")
+  expect read(joined) == [pints(1, "figs", "raw"), pints(2, "plums", "hot")]
+  expect mistake(joined + "figs,raw,pint,,") == "4: count is blank"
   expect mistake(text.replace("Bo\"", "Bo")) == "2: a quote isn't closed"
 }
 
@@ -40,7 +43,7 @@ test "ditto marks in the notes don't swallow a line" {
   between = each("", plain + newline)
   text = with_cell(["fruit", "pack", "size", "count"], at, "note")
     + "{newline}{ditto}{newline}{between}{ditto}"
-  expect mistake(text) == "2: the quotes around this note take in the next row"
+  expect mistake(text) == "2: a cell must stay on one line"
 }
 
 test "an unknown pack style is kept, to be refused later" {
@@ -80,8 +83,9 @@ test "a line with some blank cells is a mistake, and isn't passed over" {
 test "mistakes in a row" {
   expect mistake(header + "figs,,pint,1") == "2: pack is blank"
   expect mistake(header + "figs,raw,pint").starts_with("2: ")
-  expect mistake(header + "\"a\nb\",raw,pint,1")
-    == "2: fruit must be a name on one line, not \"a\nb\""
+  expect mistake(header + "\"a\nb\",raw,pint,1") == "2: a cell must stay on one line"
+  expect mistake(header + "a\u{2028}b,raw,pint,1")
+    == "2: fruit must be a name on one line, not \"a\u{2028}b\""
   expect mistake("fruit,pack,size,count,\nfigs,raw,pint,1,5")
     == "2: \"5\" is in a column that has no name"
 }

@@ -146,7 +146,7 @@ test "stray quotes don't hide a table row that asks for longer" with scenarios {
   with_tool(() => {
     write_file("boiling", table)
     expect run_command("{usual} --altitude 0ft")
-      == stopped("boiling:2: the quotes around this note take in the next row")
+      == stopped("boiling:2: a cell must stay on one line")
   })
 }
 
@@ -194,8 +194,7 @@ test "quotes on one line may hold commas and doubled quotes" with scenarios {
 test "ditto marks under a fruit don't lose a line's jars" with scenarios {
   with_tool(() => {
     write_file("jars", jars_text + "\",raw,pint,2\n\",hot,pint,3\n")
-    expect run_command("{usual} --altitude 0ft")
-      == stopped("jars:4: the quotes around this fruit take in the next row")
+    expect run_command("{usual} --altitude 0ft") == stopped("jars:4: a cell must stay on one line")
   })
 }
 

@@ -81,9 +81,32 @@ pub fn read(text: Str, required: [Str], optional: [Str] = []) -> List<Line> {
   // The harm: no line is read as part of another line's cell.
   claim if succeeds { has_rows_of_one_line(text) }
 
-  read_lines(text, required, optional) catch csv.ParseError(e) {
-    fail Mistake { line: e.line, message: "{e.kind.message()}" }
+  read_lines(text, required, optional) catch csv.ParseError(e) { fail explain(e, text) }
+}
+
+// A quote that runs past its line often spoils the CSV further on, so that its cell is never read.
+// The quote is the mistake to report.
+fn explain(error: csv.ParseError, text: Str) -> Mistake {
+  for at, line in text.lines().first_items(error.line) {
+    is_never_closed = error.kind == :unclosed_quote and error.line == at + 1
+    if ends_in_quotes(line.cut('\r').0) and not is_never_closed { return broken_cell(at + 1) }
   }
+
+  Mistake { line: error.line, message: "{error.kind.message()}" }
+}
+
+fn ends_in_quotes(line: Str) -> Bool {
+  var reader = csv.reader_with_blank_lines(line, ',')
+  _ = reader.next() catch e { return e.kind == :unclosed_quote }
+  false
+}
+
+fn broken_cell(line: Int) -> Mistake { Mistake { line, message: "a cell must stay on one line" } }
+
+// Stray quotes on two lines, such as ditto marks, make one quoted cell, which is valid CSV. The
+// text can't show whether that was meant, so no cell may have a line break.
+fn check_one_line(number: Int, row: [Text]) {
+  if row.any(cell => cell.has('\n') or cell.has('\r')) { fail broken_cell(number) }
 }
 
 fn read_lines(text: Str, required: [Str], optional: [Str]) -> List<Line> {
@@ -91,10 +114,13 @@ fn read_lines(text: Str, required: [Str], optional: [Str]) -> List<Line> {
     is_whole_sheet(result, text) and has_known_columns(result, required, optional)
   }
 
+  claim if succeeds { has_rows_of_one_line(text) }
+
   var reader = csv.named_reader(text, ',')
   proof csv.table_splits_at_first_record(reader.names, csv.without_bom(text, true), ',')
   spec header = reader.names
   spec body = csv.table_of(reader.remaining(), ',')
+  check_one_line(reader.line, reader.names)
   reader.rename_columns(name => normal_name(name))
   prove csv.are_nonempty_names_unique(reader.names)
   for name in reader.names {
@@ -123,8 +149,10 @@ fn read_lines(text: Str, required: [Str], optional: [Str]) -> List<Line> {
     invariant csv.has_same_cells(seen, body[..seen.size])
     invariant are_lines_of(lines, columns, seen)
     invariant has_known_columns(lines, required, optional)
+    invariant every row in seen { is_one_line(row) }
 
-    line = read_line(reader.line, reader.names, reader.row, required.size)
+    check_one_line(reader.line, reader.row)
+    line = read_line(reader.line, reader.names, reader.row)
     proof one_more_row(lines, columns, seen, line, reader.row)
     spec seen = seen + [reader.row]
     if line.cells.any((name, _) => name != "note") { lines.push(line) }
@@ -141,7 +169,7 @@ fn read_lines(text: Str, required: [Str], optional: [Str]) -> List<Line> {
 
 fn column_names(header: [Text]) -> List<Text> { header.map(name => normal_name(name)) }
 
-fn read_line(number: Int, columns: [Text], row: [Text], required_count: Int) -> Line {
+fn read_line(number: Int, columns: [Text], row: [Text]) -> Line {
   proved require row.size == columns.size and csv.are_nonempty_names_unique(columns)
   claim if succeeds { has_cells_of(result, columns, row) and not result.has("") }
 
@@ -155,28 +183,10 @@ fn read_line(number: Int, columns: [Text], row: [Text], required_count: Int) -> 
       fail line.mistake("\"{cell}\" is in a column that has no name")
     }
 
-    if hides_a_row(row[at], at, columns.size, required_count) {
-      fail line.mistake("the quotes around this {name} take in the next row")
-    }
-
     line.cells[name] = cell
   }
 
   line
-}
-
-// Stray quotes on two lines, such as ditto marks, make one quoted cell, which is valid CSV. It can
-// be told from a real cell of several lines, because it has taken in enough cells to make a row.
-fn hides_a_row(cell: Str, at: Int, column_count: Int, required_count: Int) -> Bool {
-  commas = cell.split('\n').map(line => line.count(","))
-  if commas.size < 2 { return false }
-
-  // It would start with the rest of one row and end with the start of another. Any lines between
-  // those would be whole rows.
-  last = commas.size - 1
-  at_ends = min(commas[0], column_count - at - 1) + min(commas[last], at)
-  most_commas = max(at_ends, commas[1..last].max() else 0)
-  most_commas + 1 >= required_count
 }
 
 pub fn Line.mistake(self, message: Str) -> Mistake { Mistake { line: @number, message } }

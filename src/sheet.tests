@@ -85,11 +85,12 @@ test "wherever two stray quotes join two rows, the run stops" {
   }
 }
 
-test "a real note may have several lines, in any column" {
+test "a real note has to be on one line too, in any column" {
   note_at = each(0..=4)
   note = each("for Ann\nand Bo", "for Ann,\nBo,\nCy,\nDi,\nand Ed", "ripe, soft\r\nred, small\n")
   row = with_note(["figs", "raw", "pint", "1"], note_at, "\"{note}\"")
-  expect count_read(note_at, [row]) == 1
+  expect count_read(note_at, [row]) is none
+  expect count_read(note_at, [row.map(cell => cell.lines().join(" "))]) == 1
 }
 
 table Cell | typed: Str {
@@ -162,4 +163,16 @@ test "a line break in any cell is reported at the line on which its quote opens"
       }
     }
   }
+}
+
+test "a mistake that no line break caused keeps its own message" {
+  (line, message) = each(
+    ("figs,1/2\"", "an unquoted cell contains a quote"),
+    ("\u{feff}\"figs,", "an unquoted cell contains a quote"),
+    ("figs,\"a\"b", "there's text after a cell's closing quote"),
+    ("figs,a\rb", "a CR isn't followed by an LF"),
+    ("\"figs\"", "a row has a different number of cells than the header"),
+  )
+  text = "fruit,note\n{line}\n{each("", "figs,\"a\nb\"\n")}"
+  expect read(text, ["fruit"]) fails Mistake { line: 2, message }
 }
