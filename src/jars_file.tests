@@ -56,6 +56,11 @@ test "a count is a whole number, 1 or more" {
     == "3: count must be a whole number, 1 or more, not \"{count}\""
 }
 
+test "a mistyped count is a mistake in its line" {
+  expect mistake(header + "peaches,hot,pint,9000000000000")
+    == "2: a file can't list more than 1,000,000 jars in all"
+}
+
 test "a total that overflows is a mistake" {
   expect mistake(header + "figs,raw,pint,9223372036854775807\nfigs,hot,pint,1")
     == "3: there are too many jars to count"

@@ -214,6 +214,33 @@ test "a mistake in a file stops the run, even in a row that no jar needs" with s
   })
 }
 
+test "a million jars are planned, loaded and refused together, and no more" with scenarios {
+  stdout = """
+    999,999 jars in 1 load, 1 refused.
+    Times and pressures are already adjusted for 500 ft.
+
+    Load 1: water-bath for 20 minutes
+      999999 x pint, figs, hot pack
+
+    Refused, and not in any load:
+      1 x pint, pears, hot pack: the tables don't cover this fruit
+
+    """
+  command = "jars --table boiling --altitude 500ft --holds pint=2000000"
+  with_tool(() => {
+    write_file("jars", "fruit,pack,size,count\nfigs,hot,pint,999999\npears,hot,pint,1\n")
+    expect run_command(command) == CommandResult { exit_code: 1, stdout }
+
+    write_file(
+      "jars",
+      "fruit,pack,size,count\nfigs,hot,pint,600000\npears,hot,pint,400000\n"
+        + "plums,hot,pint,1\nfigs,hot,pint,5\n",
+    )
+    expect run_command(command)
+      == stopped("jars:4: a file can't list more than 1,000,000 jars in all")
+  })
+}
+
 test "a long message is printed whole" with scenarios {
   name = "n".repeat(250)
   column = "c".repeat(5000)
