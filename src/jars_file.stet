@@ -22,6 +22,14 @@ spec fn count_tallied(kind: Kind, counts: Map<Kind, Count>) -> Int {
   counts.entry_list().sum(entry => if entry.key == kind { entry.value } else { 0 })
 }
 
+spec fn is_sound(line: Line) -> Bool {
+  line.name_in("fruit") is not none
+    and line.name_in("pack") is not none
+    and line.name_in("size") is not none
+    and line.number_in("count") is some(count)
+    and count >= 1
+}
+
 // Lines for the same kind of jar are added together.
 pub fn read(text: Str) -> List<Jars> {
   // A broken file never passes for one with no jars.
@@ -45,6 +53,11 @@ pub fn read(text: Str) -> List<Jars> {
   claim if succeeds and sheet.read(text, columns) returns lines {
     (every line in lines { line.number_in("count") is some(count) and count >= 1 })
       and result.sum(jars => jars.count) == lines.sum(line => line.number_in("count") else 0)
+  }
+
+  // If no line has a mistake of its own, the file is accepted exactly if it's within the limit.
+  claim if sheet.read(text, columns) returns lines and (every line in lines { is_sound(line) }) {
+    succeeds == (lines.sum(line => line.number_in("count") else 0) <= 1_000_000)
   }
 
   lines = sheet.read(text, columns)

@@ -61,6 +61,33 @@ test "a mistyped count is a mistake in its line" {
     == "2: a file can't list more than 1,000,000 jars in all"
 }
 
+// These often add up to just under, at or just over the limit.
+table Amount | count: Int {
+  one        | 1
+  under_half | 499_999
+  half       | 500_000
+  limit      | 1_000_000
+  over       | 1_000_001
+  largest    | Int.max_value()
+}
+
+test "the first line that takes the total past a million is the mistake" {
+  counts = [each(Amount.all).count, each(Amount.all).count, each(Amount.all).count]
+  kinds = each(["figs,raw", "figs,raw", "figs,raw"], ["figs,raw", "plums,dry", "figs,hot"])
+  var text: Text = header, total = i128(0)
+  for at, count in counts {
+    text.add("{kinds[at]},pint,{count}\n\n")
+    total += i128(count)
+    if total > 1_000_000 {
+      expect mistake(text + "pears,raw,pint,1")
+        == "{2 + 2 * at}: a file can't list more than 1,000,000 jars in all"
+      return
+    }
+
+    expect i128(read(text).sum(jars => jars.count)) == total
+  }
+}
+
 test "a total that overflows is a mistake" {
   expect mistake(header + "figs,raw,pint,9223372036854775807\nfigs,hot,pint,1")
     == "3: there are too many jars to count"

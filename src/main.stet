@@ -104,6 +104,9 @@ fn make_plan(options: Options) -> planner.Plan {
       and (last read_canner(holds) returned given and holds == options.holds and given == pot)
   }
 
+  // The harm: the plan is held in memory, so the planner never gets more than a day's jars.
+  claim before planner.plan(harvest, _, _, _) { harvest.sum(jars => jars.count) <= 1_000_000 }
+
   // Every row of every table counts, and no other does.
   claim before planner.plan(_, rows, _, _) {
     table_file.read.calls.size == options.tables.size
