@@ -8,9 +8,6 @@
   more loads.
 - **What if the tables give two answers for one jar?** It's refused. Taking the longer time would be
   a guess about which row is the mistake.
-- **Should there be a limit on a day's jars?** The spec gives none, so there's none. The plan is held
-  in memory, at about 36 MB for each million jars in loads of nine, so a count that's mistyped in the
-  billions uses up the memory. With a limit, it would be reported as a mistake in its line.
 
 ## Rules that must always hold
 1. No jar gets a guessed setting. Its method, time and pressure come from a table row for its fruit,
@@ -24,6 +21,8 @@
 7. No line break or escape code from my files or options gets into the plan.
 8. If I get a plan, each line of my files was read by itself, and never as part of another line's
    cell.
+9. I never get a plan for more than 1,000,000 jars, loaded and refused together, and a file with
+   that many or fewer is never turned away for its total.
 
 ## Other rules
 - A band includes both its ends, but `above 6000 ft` leaves out 6000 ft. `0-1000 ft` doesn't cover

@@ -35,7 +35,8 @@ such as the soft hyphens in pasted text.
 note or a heading, since stray quotes could otherwise hide a row. A quoted cell may hold commas and
 doubled quotes. Lines may end in LF or CRLF, and blank lines are passed over.
 
-**Jars** have the columns `fruit`, `pack`, `size` and `count`.
+**Jars** have the columns `fruit`, `pack`, `size` and `count`. The file may list 1,000,000 jars in
+all, whether they'd be loaded or refused. More is a mistake, at the first line that passes the limit.
 
 **A table** has a row for each fruit, pack, size, method and band of altitude:
 
@@ -60,6 +61,9 @@ doubled quotes. Lines may end in LF or CRLF, and blank lines are passed over.
   pack, has a time, and has a pressure exactly if its method needs one.
 - The names of your jars hold no line break, escape code or other control character.
 
+**The limit:** no more than 1,000,000 jars are ever planned, loaded and refused together. A jars file
+that has no other mistake is accepted exactly if it lists that many or fewer.
+
 **Planning,** for any jars, tables, altitude and canner:
 - A jar in a load is covered by a table row, and every row that covers it gives exactly that load's
   method, pressure and adjusted time. With `--method`, only that method's rows count.
@@ -81,7 +85,8 @@ doubled quotes. Lines may end in LF or CRLF, and blank lines are passed over.
 The proofs stop at these:
 - What a cell's text means: which names count as the same, and how a method, an altitude, a band or
   a pressure is spelled.
-- That a good file is accepted, any mistakes beyond those above, and the messages and line numbers.
+- That good CSV and a good table are accepted, any mistakes beyond those above, and the messages and
+  line numbers.
 - Parsing the options, and which `--altitude` or `--method` counts.
 - Turning the plan into text, the order of its loads, and keeping escape codes in a file's name out
   of it.
@@ -90,5 +95,5 @@ The proofs stop at these:
 
 One test compares the whole command, from generated files to the printed plan, with a plain model,
 and a script checks the printed plan for a million jars. Overflow and indexes are checked at run
-time. It isn't proved that a run finishes: the plan is held in memory, so billions of jars won't fit.
+time. It isn't proved that a run finishes: the files and the plan are held in memory.
 Each kind of jar is compared with every table row, which takes seconds for 10,000 kinds and 30,000 rows.

@@ -3,6 +3,7 @@ import ./jars { Count, Jars, Kind, count_of }
 import ./sheet { Line, is_printable }
 
 const columns: [Str] = ["fruit", "pack", "size", "count"]
+const max_jars = 1_000_000
 
 pub spec fn is_about(line: Line, kind: Kind) -> Bool {
   line.name_in("fruit") == kind.fruit
@@ -68,13 +69,17 @@ pub fn read(text: Str) -> List<Jars> {
     }
 
     invariant counts.values().sum() == lines[..at].sum(done => done.number_in("count") else 0)
+    invariant total == counts.values().sum() and total <= max_jars
     invariant every done in lines[..at] { done.number_in("count") is some(count) and count >= 1 }
 
     kind = read_kind(line)
     count = line.get("count", "a whole number, 1 or more", cell => Count.of(try cell.to_int()))
 
-    // After this test, no sum of some of the jars can overflow.
-    total = total.checked_add(count) else fail line.mistake("there are too many jars to count")
+    if count > max_jars - total {
+      fail line.mistake("a file can't list more than {max_jars.with_commas()} jars in all")
+    }
+
+    total += count
     counts[kind] = count + (counts.get(kind) else 0)
   }
 

@@ -90,7 +90,7 @@ test "the first line that takes the total past a million is the mistake" {
 
 test "a total that overflows is a mistake" {
   expect mistake(header + "figs,raw,pint,9223372036854775807\nfigs,hot,pint,1")
-    == "3: there are too many jars to count"
+    == "2: a file can't list more than 1,000,000 jars in all"
 }
 
 test "mistakes in the header" {

@@ -241,6 +241,14 @@ test "a million jars are planned, loaded and refused together, and no more" with
   })
 }
 
+test "a mistyped count stops the run before it can use up the memory" with scenarios {
+  with_tool(() => {
+    write_file("jars", jars_text + "figs,hot,pint,9000000000000\n")
+    expect run_command("{usual} --altitude 0ft")
+      == stopped("jars:4: a file can't list more than 1,000,000 jars in all")
+  })
+}
+
 test "a long message is printed whole" with scenarios {
   name = "n".repeat(250)
   column = "c".repeat(5000)

@@ -41,3 +41,11 @@ awk '
     exit failed
   }
 ' out
+
+# That was the limit, so one jar more is a mistake.
+echo "f1,hot,pint,1" >> jars.csv
+code=0
+"$PROGRAM" jars.csv --table tables.csv --altitude 2500ft --holds pint=9 > out 2> err || code=$?
+[ "$code" = 2 ]
+[ ! -s out ]
+grep -qx "canplan: jars.csv:10002: a file can't list more than 1,000,000 jars in all" err
