@@ -1,14 +1,5 @@
 # Notes
 
-## Open questions
-- **When do jars of different sizes fit together?** The spec gives only how many of each size the
-  canner holds. Here a jar takes 1/N of a canner that holds N of its size, and a load fits if its
-  jars add up to no more than the whole. That goes by counts and not by shapes, so a nearly full
-  mixed load may not go onto a real rack. The alternative is never to mix sizes, at the cost of
-  more loads.
-- **What if the tables give two answers for one jar?** It's refused. Taking the longer time would be
-  a guess about which row is the mistake.
-
 ## Rules that must always hold
 1. No jar gets a guessed setting. Its method, time and pressure come from a table row for its fruit,
    pack style and size, at my altitude.
@@ -25,11 +16,14 @@
    that many or fewer is never turned away for its total.
 
 ## Other rules
+- Sizes may share a load. A jar takes 1/N of a canner that holds N of its size, and a load fits if
+  its jars add up to no more than the whole. That goes by counts and not by shapes.
 - A band includes both its ends, but `above 6000 ft` leaves out 6000 ft. `0-1000 ft` doesn't cover
   places below sea level, and `up to 1000 ft` does.
 - Altitudes aren't rounded. 305 m is 1000.66 ft, which is in neither `0-1000 ft` nor `1001-3000 ft`.
 - Pressures aren't converted, so one in psi never matches one in kPa. They have up to two decimals.
-- Rows may overlap or repeat. That only matters to a jar for which they give different settings.
+- Rows may overlap or repeat. If they give different settings for a jar, it's refused, since taking
+  the longer time would be a guess about which row is the mistake.
 - A larger jar's time, or a similar fruit's, is never used in place of a missing row.
 - An unknown pack style refuses those jars. In a table, it's a mistake.
 - A blank required cell, an unknown column or a bad row stops the run, even if no jar needs that row.

@@ -31,6 +31,10 @@ Both are CSV in UTF-8, with a header row, and may have a `note` column, which is
 fruits and sizes are your own, and have to match apart from case, spacing and invisible characters,
 such as the soft hyphens in pasted text.
 
+**Check your spelling.** A misspelled or look-alike name, such as `peachs`, or `peaches` with a
+Cyrillic `а`, counts as a different name. A table row with such a name isn't used for your jars, and
+isn't compared with the rows that are, so you won't be told if it asks for a longer time.
+
 **A row is one line.** A cell that holds a line feed or a carriage return is a mistake, even in a
 note or a heading, since stray quotes could otherwise hide a row. A quoted cell may hold commas and
 doubled quotes. Lines may end in LF or CRLF, and blank lines are passed over.
