@@ -87,9 +87,13 @@ pub fn read(text: Str, required: [Str], optional: [Str] = []) -> List<Line> {
 // A quote that runs past its line often spoils the CSV further on, so that its cell is never read.
 // The quote is the mistake to report.
 fn explain(error: csv.ParseError, text: Str) -> Mistake {
-  for at, line in text.lines().first_items(error.line) {
+  lines = text.lines()
+  for at, line in lines.first_items(error.line) {
+    has_break = line.has('\r') or at + 1 < lines.size or text.ends_with("\n")
     is_never_closed = error.kind == :unclosed_quote and error.line == at + 1
-    if ends_in_quotes(line.cut('\r').0) and not is_never_closed { return broken_cell(at + 1) }
+    if has_break and ends_in_quotes(line.cut('\r').0) and not is_never_closed {
+      return broken_cell(at + 1)
+    }
   }
 
   Mistake { line: error.line, message: "{error.kind.message()}" }

@@ -176,3 +176,11 @@ test "a mistake that no line break caused keeps its own message" {
   text = "fruit,note\n{line}\n{each("", "figs,\"a\nb\"\n")}"
   expect read(text, ["fruit"]) fails Mistake { line: 2, message }
 }
+
+test "a quote that's left open where the file ends holds no line break" {
+  (line, message) = each(
+    ("figs,\"a", "a quote isn't closed"),
+    ("figs,,\"a", "a row has a different number of cells than the header"),
+  )
+  expect read("fruit,note\n{line}", ["fruit"]) fails Mistake { line: 2, message }
+}
