@@ -76,6 +76,14 @@ pub fn read(text: Str) -> List<Jars> {
     count = line.get("count", "a whole number, 1 or more", cell => Count.of(try cell.to_int()))
 
     if count > max_jars - total {
+      // Sound lines after this one can only add to the total.
+      prove if (every other in lines { is_sound(other) }) {
+        lines.sum(other => other.number_in("count") else 0) >= total + count
+      } by {
+        prove every later in lines[at + 1..] { (later.number_in("count") else 0) >= 0 }
+        prove lines == lines[..at] + [line] + lines[at + 1..]
+      }
+
       fail line.mistake("a file can't list more than {max_jars.with_commas()} jars in all")
     }
 
