@@ -3,10 +3,13 @@
 ## Rules that must always hold
 1. No jar gets a guessed setting. Its method, time and pressure come from a table row for its fruit,
    pack style and size, at my altitude.
-2. A jar is refused, with a reason, if the tables don't cover it, if they disagree about it, or if
-   the canner doesn't hold its size. No other jar is refused, and the reason is true.
+2. With `--holds`, a jar is refused if the tables don't cover it, if they disagree about it, or if
+   the canner doesn't hold its size. With `--canners`, it's refused if no canner suits it, or if the
+   rows for the first one that does disagree about it. No other jar is refused, and each refusal has
+   a reason that's true.
 3. Jars share a load only when their adjusted settings match exactly.
-4. Every load fits in my canner, and none is empty.
+4. Every load is in one of my canners, uses that canner's method, and fits by that canner's own
+   counts. None is empty.
 5. Every jar ends up in exactly one load or among the refusals.
 6. A mistake in my files or options stops the run. It never turns into a plan.
 7. No line break or escape code from my files or options gets into the plan.
@@ -14,6 +17,8 @@
    cell.
 9. I never get a plan for more than 1,000,000 jars, loaded and refused together, and a file with
    that many or fewer is never turned away for its total.
+10. With `--canners`, a jar is only ever loaded in the first canner that suits it. A canner suits a
+    jar if it holds that size, and a table row for its method covers the jar at my altitude.
 
 ## Other rules
 - Sizes may share a load. A jar takes 1/N of a canner that holds N of its size, and a load fits if
@@ -36,7 +41,15 @@
 - Lines for the same kind of jar are added together. Names are printed as they're compared: in
   lower case, with `ß` as `ss`, and without invisible characters. `I` always pairs with `i`, even in
   Turkish.
-- Loads with the same settings come together, in the order in which the jars file first needs them.
+- A canner's loads with the same settings come together, in the order in which the jars file first
+  needs them. Refusals are in the jars file's order, whichever canner they were meant for.
+- A jar that no canner suits gets the first of these reasons that's true: the tables lack its fruit,
+  pack or size; no row of any method covers it at my altitude; it needs another canner. The last
+  lists every method that has a covering row, even one whose rows disagree.
+- If there are jars and all are refused, a plan with `--canners` says that the tables were searched
+  for "your canners".
+- A canner whose counts are too large to combine exactly is a mistake, in `--holds` or at the line
+  that makes them so. A canners file with no canners is reported at line 1.
 - If `--altitude` or `--method` is given twice, the last counts, and the plan shows what it used,
   unless there are no jars. The earlier one still has to be valid. A size that's given twice in
   `--holds` is a mistake.
