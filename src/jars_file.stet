@@ -73,7 +73,7 @@ pub fn read(text: Str) -> List<Jars> {
     invariant every done in lines[..at] { done.number_in("count") is some(count) and count >= 1 }
 
     kind = read_kind(line)
-    count = line.get("count", "a whole number, 1 or more", cell => Count.of(try cell.to_int()))
+    count = read_count(line)
 
     if count > max_jars - total {
       // Sound lines after this one can only add to the total.
@@ -100,4 +100,8 @@ pub fn read_kind(line: Line) -> Kind {
   fruit = line.name("fruit")
   pack = line.name("pack")
   Kind { fruit, pack: if pack == "preheated" { "hot" } else { pack }, size: line.name("size") }
+}
+
+pub fn read_count(line: Line) -> Count {
+  line.get("count", "a whole number, 1 or more", cell => Count.of(try cell.to_int()))
 }

@@ -1,4 +1,4 @@
-// What the jars file and the table files share: CSV with a header row, and how names are compared.
+// What all of the user's files share: CSV with a header row, and how names are compared.
 part proofs/sheet
 
 import csv

@@ -54,7 +54,7 @@ fn read_row(line: Line, file_name: Str) -> Row {
     fail line.mistake("pack must be raw, hot or preheated, not \"{kind.pack}\"")
   }
 
-  method = line.get("method", tables.method_names, cell => Method.read(cell))
+  method = read_method(line)
   band = line.get(
     "altitude",
     "like \"1001-3000 ft\", \"up to 305 m\" or \"above 6000 ft\"",
@@ -65,6 +65,10 @@ fn read_row(line: Line, file_name: Str) -> Row {
   added_minutes = if line.has("add_minutes") { read_minutes(line, "add_minutes") } else { 0 }
   pressure = read_pressure(line, method)
   Row { kind, band, method, pressure, minutes, added_minutes, origin: "{file_name}:{line.number}" }
+}
+
+pub fn read_method(line: Line) -> Method {
+  line.get("method", tables.method_names, cell => Method.read(cell))
 }
 
 fn read_minutes(line: Line, column: Str) -> u32 {
