@@ -1,12 +1,11 @@
 // Turns the day's jars into loads and refusals.
 import ./canner { Canner, fits }
 import ./jars { Jars, Kind, count_of }
+import ./kitchen { Reason }
 import ./packing
-import ./tables { Conditions, Gap, Row, Settings, explains, is_tested, needs_a_guess }
+import ./tables { Conditions, Row, Settings, explains, is_tested, needs_a_guess }
 
 pub data Load { settings: Settings, contents: List<Jars> }
-
-pub type Reason = not_in_tables(Gap) | not_in_canner
 
 pub data Refusal { jars: Jars, reason: Reason }
 
@@ -52,6 +51,7 @@ pub fn plan(harvest: [Jars], rows: [Row], conditions: Conditions, canner: Canner
     match refusal.reason {
       :not_in_tables(_) => needs_a_guess(rows, refusal.jars.kind, conditions)
       :not_in_canner => not canner.holds.has(refusal.jars.kind.size)
+      :needs_canner(_) => false
     }
   }
 

@@ -1,6 +1,7 @@
 // Writes a plan for a person to follow.
 import ./jars { Jars, Kind }
-import ./planner { Plan, Reason }
+import ./kitchen { Reason }
+import ./planner { Plan }
 import ./tables { Conditions, Gap, Settings }
 
 pub fn write(plan: Plan, conditions: Conditions) -> Text {
@@ -44,6 +45,10 @@ fn explain(reason: Reason, kind: Kind) -> Text {
   match reason {
     :not_in_tables(gap) => explain_gap(gap, kind)
     :not_in_canner => "--holds doesn't say how many {kind.size} jars the canner holds"
+    :needs_canner(methods) => {
+      labels = methods.map(method => method.label).join(" or ")
+      "these jars need a {labels} canner that holds {kind.size} jars"
+    }
   }
 }
 

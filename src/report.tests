@@ -68,3 +68,10 @@ test "each gap in the tables has its own reason" {
   )
   expect explain(:not_in_tables(gap), figs.kind) == reason
 }
+
+test "jars that no canner suits are told what canner they need" {
+  expect explain(:needs_canner([:steam]), figs.kind)
+    == "these jars need a steam canner that holds pint jars"
+  expect explain(:needs_canner([:water_bath, :steam, :dial_gauge]), figs.kind)
+    == "these jars need a water-bath or steam or dial-gauge canner that holds pint jars"
+}

@@ -147,6 +147,12 @@ pub fn look_up(rows: [Row], kind: Kind, conditions: Conditions) -> Answer {
   :uncovered(:disagreement(first.origin, other.origin))
 }
 
+// The methods that have a row for the jar at this altitude, whether or not their rows agree.
+pub fn covering_methods(rows: [Row], kind: Kind, altitude: Altitude) -> List<Method> {
+  covering = rows.filter(row => row.applies_to(kind, Conditions { altitude }))
+  Method.all.filter(method => covering.any(row => row.method == method))
+}
+
 fn Row.applies_to(self, kind: Kind, conditions: Conditions) -> Bool {
   @kind == kind and @band.has(conditions.altitude) and (conditions.method else @method) == @method
 }
@@ -156,7 +162,7 @@ fn Row.settings(self) -> Settings {
 }
 
 // Given a jar that no row covers, finds the first thing about it that the tables lack.
-fn first_missing(rows: [Row], kind: Kind, conditions: Conditions) -> Gap {
+pub fn first_missing(rows: [Row], kind: Kind, conditions: Conditions) -> Gap {
   if not rows.any(row => row.kind.fruit == kind.fruit) { return :fruit }
   if not rows.any(row => row.kind.fruit == kind.fruit and row.kind.pack == kind.pack) {
     return :pack
