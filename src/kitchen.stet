@@ -2,7 +2,9 @@
 import ./altitude { Altitude }
 import ./canner { Canner }
 import ./jars { Kind }
-import ./tables { Conditions, Gap, Method, Row, Settings }
+import ./tables {
+  Conditions, Gap, Method, Row, Settings, covers, explains, is_tested, needs_a_guess,
+}
 
 // A canner from the canners file.
 pub data NamedCanner { name: Text, method: Method, canner: Canner }
@@ -29,7 +31,88 @@ pub fn Kitchen.canner(self, at: Size) -> read Canner? {
   }
 }
 
+// Which of the tables' rows count for one canner.
+pub spec fn Kitchen.conditions(self, at: Int, altitude: Altitude) -> Conditions {
+  match self {
+    :single(_, method) => Conditions { altitude, method }
+    :named(canners) => Conditions { altitude, method: canners.get(at)?.method }
+  }
+}
+
+spec fn is_covered_by(method: Method, rows: [Row], kind: Kind, altitude: Altitude) -> Bool {
+  any row in rows { covers(row, kind, Conditions { altitude, method }) }
+}
+
+spec fn suits(named: NamedCanner, rows: [Row], kind: Kind, altitude: Altitude) -> Bool {
+  named.canner.holds.has(kind.size) and is_covered_by(named.method, rows, kind, altitude)
+}
+
+pub spec fn is_first_to_suit(
+  canners: [NamedCanner],
+  at: Int,
+  rows: [Row],
+  kind: Kind,
+  altitude: Altitude,
+) -> Bool {
+  0 <= at < canners.size
+    and suits(canners[at], rows, kind, altitude)
+    and every earlier in 0..at { not suits(canners[earlier], rows, kind, altitude) }
+}
+
+// The jar has to be refused, and the reason is true of it.
+pub spec fn Kitchen.has_cause(
+  self,
+  reason: Reason,
+  rows: [Row],
+  kind: Kind,
+  altitude: Altitude,
+) -> Bool {
+  match self {
+    :single(canner, method) => match reason {
+      :not_in_tables(gap) => is_real(gap, rows, kind, Conditions { altitude, method })
+      :not_in_canner => not canner.holds.has(kind.size)
+      :needs_canner(_) => false
+    }
+    :named(canners) => match reason {
+      :not_in_tables(gap) if gap is :disagreement(_, _) => any at in 0..canners.size {
+        is_first_to_suit(canners, at, rows, kind, altitude)
+          and is_real(gap, rows, kind, Conditions { altitude, method: canners[at].method })
+      }
+      :not_in_tables(gap) => (every named in canners { not suits(named, rows, kind, altitude) })
+        and gap is :fruit | :pack | :size | :altitude(_)
+        and is_real(gap, rows, kind, Conditions { altitude })
+      :needs_canner(methods) => (every named in canners { not suits(named, rows, kind, altitude) })
+        and methods.size > 0
+        and every method: Method {
+          methods.has(method) == is_covered_by(method, rows, kind, altitude)
+        }
+      :not_in_canner => false
+    }
+  }
+}
+
+spec fn is_real(gap: Gap, rows: [Row], kind: Kind, conditions: Conditions) -> Bool {
+  needs_a_guess(rows, kind, conditions) and explains(gap, rows, kind, conditions)
+}
+
+// The canner is the one for this jar, and the settings are what the tables give for it there.
+pub spec fn Kitchen.sends(
+  self,
+  to: Destination,
+  rows: [Row],
+  kind: Kind,
+  altitude: Altitude,
+) -> Bool {
+  is_tested(rows, kind, @conditions(to.canner, altitude), to.settings) and match self {
+    :single(canner, _) => to.canner == 0 and canner.holds.has(kind.size)
+    :named(canners) => is_first_to_suit(canners, to.canner, rows, kind, altitude)
+  }
+}
+
 pub fn Kitchen.choose(self, rows: [Row], kind: Kind, altitude: Altitude) -> Choice {
+  claim if result is :loaded(to) { @sends(to, rows, kind, altitude) }
+  claim if result is :refused(reason) { @has_cause(reason, rows, kind, altitude) }
+
   match self {
     :single(canner, method) => match tables.look_up(rows, kind, Conditions { altitude, method }) {
       :uncovered(gap) => :refused(:not_in_tables(gap))

@@ -7,11 +7,12 @@ import ./altitude { Altitude }
 import ./canner { Canner }
 import ./jars { Count, Jars }
 import ./jars_file
+import ./kitchen { Kitchen }
 import ./planner
 import ./report
 import ./sheet
 import ./table_file
-import ./tables { Conditions, Method, Row }
+import ./tables { Method, Row }
 
 // The altitudes and methods are lists because cli wouldn't check a value that a later one replaces.
 
@@ -35,9 +36,7 @@ Options is cli.Cli {
   methods as "--method"
 }
 
-fn Options.conditions(self) -> Conditions {
-  Conditions { altitude: @altitudes[@altitudes.size - 1], method: @methods.last() }
-}
+fn Options.altitude(self) -> Altitude { @altitudes[@altitudes.size - 1] }
 
 type BadInput { message: Text }
 
@@ -98,10 +97,12 @@ fn make_plan(options: Options) -> planner.Plan {
   // The plan is the planner's, for the jars and the canner that were read.
   claim planner.plan.calls.size <= 1
   claim if succeeds { last planner.plan returned plan and plan == result }
-  claim before planner.plan(harvest, _, conditions, pot) {
-    conditions == options.conditions()
+  claim before planner.plan(harvest, _, altitude, kitchen) {
+    altitude == options.altitude()
       and (last jars_file.read returned listed and listed == harvest)
-      and (last read_canner(holds) returned given and holds == options.holds and given == pot)
+      and (last read_canner(holds) returned given
+        and holds == options.holds
+        and kitchen == :single(given, options.methods.last()))
   }
 
   // The harm: the plan is held in memory, so the planner never gets more than a day's jars.
@@ -118,7 +119,7 @@ fn make_plan(options: Options) -> planner.Plan {
       })
   }
 
-  pot = read_canner(options.holds)
+  kitchen = Kitchen.single(read_canner(options.holds), options.methods.last())
   harvest = read_file(options.jars, text => jars_file.read(text))
   var rows = List<Row>()
   for file in options.tables {
@@ -126,7 +127,7 @@ fn make_plan(options: Options) -> planner.Plan {
     rows.append(read_file(file, text => table_file.read(text, name)))
   }
 
-  planner.plan(harvest, rows, options.conditions(), pot)
+  planner.plan(harvest, rows, options.altitude(), kitchen)
 }
 
 fn main() -> u8 {
@@ -134,7 +135,7 @@ fn main() -> u8 {
   claim never uses Stdout except [io.write_stdout, cli.read, cli.report]
   claim io.write_stdout.calls.size <= 1
   claim before io.write_stdout(text) {
-    any make_plan(options) returned plan { text == report.write(plan, options.conditions()) }
+    any make_plan(options) returned plan { text == report.write(plan, options.altitude()) }
   }
 
   // The options are used as they were parsed.
@@ -153,7 +154,7 @@ fn main() -> u8 {
     return io.report(2, "canplan: {system.unquoted_line(e.message)}")
   }
 
-  io.write_stdout(report.write(plan, options.conditions())) catch e {
+  io.write_stdout(report.write(plan, options.altitude())) catch e {
     return io.report(3, "canplan: the plan is incomplete: {e}")
   }
 

@@ -1,17 +1,19 @@
 // Turns the day's jars into loads and refusals.
-import ./canner { Canner, fits }
+import ./altitude { Altitude }
+import ./canner { fits }
 import ./jars { Jars, Kind, count_of }
-import ./kitchen { Reason }
+import ./kitchen { Destination, Kitchen, Reason, is_first_to_suit }
 import ./packing
-import ./tables { Conditions, Row, Settings, explains, is_tested, needs_a_guess }
+import ./tables { Row, Settings, is_tested }
 
-pub data Load { settings: Settings, contents: List<Jars> }
+// `canner` is a position in the plan's kitchen.
+pub data Load { canner: Size, settings: Settings, contents: List<Jars> }
 
 pub data Refusal { jars: Jars, reason: Reason }
 
-pub data Plan { loads: List<Load>, refusals: List<Refusal> }
+pub data Plan { kitchen: Kitchen, loads: List<Load>, refusals: List<Refusal> }
 
-type Groups = Map<Settings, List<Jars>>
+type Groups = Map<Destination, List<Jars>>
 
 spec fn count_grouped(kind: Kind, groups: Groups) -> Int {
   groups.values().sum(group => count_of(kind, group))
@@ -25,39 +27,53 @@ spec fn count_refused(kind: Kind, refusals: [Refusal]) -> Int {
   refusals.sum(refusal => if refusal.jars.kind == kind { refusal.jars.count } else { 0 })
 }
 
-// Loads with the same settings come together, in the order in which the harvest first needs them.
-pub fn plan(harvest: [Jars], rows: [Row], conditions: Conditions, canner: Canner) -> Plan {
+// Loads come canner by canner. A canner's loads with the same settings come together, in the order
+// in which the harvest first needs them.
+pub fn plan(harvest: [Jars], rows: [Row], altitude: Altitude, kitchen: Kitchen) -> Plan {
+  claim identical(result.kitchen, kitchen)
+
   // Each jar's load has exactly the settings that the tables give for that jar.
   claim every load in result.loads {
-    every jars in load.contents { is_tested(rows, jars.kind, conditions, load.settings) }
+    every jars in load.contents {
+      is_tested(rows, jars.kind, kitchen.conditions(load.canner, altitude), load.settings)
+    }
   }
 
   // The harm: no jar is heated for less time than any row that covers it asks for.
   claim every load in result.loads {
     every jars in load.contents {
       every row in rows {
-        if tables.covers(row, jars.kind, conditions) {
+        if tables.covers(row, jars.kind, kitchen.conditions(load.canner, altitude)) {
           load.settings.minutes >= row.minutes + row.added_minutes
         }
       }
     }
   }
 
-  // Every load fits, and none is empty.
-  claim every load in result.loads { load.contents.size > 0 and fits(canner, load.contents) }
+  // Every load fits in its own canner, and none is empty.
+  claim every load in result.loads { fits_in(kitchen, load) }
 
-  // No jar is refused without cause.
-  claim every refusal in result.refusals {
-    match refusal.reason {
-      :not_in_tables(_) => needs_a_guess(rows, refusal.jars.kind, conditions)
-      :not_in_canner => not canner.holds.has(refusal.jars.kind.size)
-      :needs_canner(_) => false
+  // The harm: no canner is given a load of another method, or one that's too much for its counts.
+  claim if kitchen is :named(canners) {
+    every load in result.loads {
+      canners.get(load.canner) is some(named)
+        and load.settings.method == named.method
+        and fits(named.canner, load.contents)
     }
   }
 
-  // The reason that's given is true of that jar and these tables.
+  // A jar is only ever loaded in the first canner that suits it.
+  claim if kitchen is :named(canners) {
+    every load in result.loads {
+      every jars in load.contents {
+        is_first_to_suit(canners, load.canner, rows, jars.kind, altitude)
+      }
+    }
+  }
+
+  // No jar is refused without cause, and the reason that's given is true.
   claim every refusal in result.refusals {
-    if refusal.reason is :not_in_tables(gap) { explains(gap, rows, refusal.jars.kind, conditions) }
+    kitchen.has_cause(refusal.reason, rows, refusal.jars.kind, altitude)
   }
 
   // No jar is lost, invented or counted twice.
@@ -68,54 +84,62 @@ pub fn plan(harvest: [Jars], rows: [Row], conditions: Conditions, canner: Canner
 
   var groups = Groups(), refusals = List<Refusal>()
   for at, jars in harvest {
-    invariant every settings, group in groups {
-      every member in group { is_tested(rows, member.kind, conditions, settings) }
-    }
-
-    invariant every _, group in groups {
-      every member in group { canner.holds.has(member.kind.size) }
+    invariant every to, group in groups {
+      group.size > 0 and every member in group { kitchen.sends(to, rows, member.kind, altitude) }
     }
 
     invariant every kind: Kind {
       count_grouped(kind, groups) + count_refused(kind, refusals) == count_of(kind, harvest[..at])
     }
 
-    match tables.look_up(rows, jars.kind, conditions) {
-      :uncovered(gap) => refusals.push(Refusal { jars, reason: :not_in_tables(gap) })
-      :covered(_) if not canner.holds.has(jars.kind.size) =>
-        refusals.push(Refusal { jars, reason: :not_in_canner })
-      :covered(settings) => groups.get_or_insert(settings, []).push(jars)
+    match kitchen.choose(rows, jars.kind, altitude) {
+      :refused(reason) => refusals.push(Refusal { jars, reason })
+      :loaded(to) => groups.get_or_insert(to, []).push(jars)
     }
   }
 
-  Plan { loads: make_loads(canner, groups), refusals }
+  Plan { kitchen, loads: make_loads(kitchen, groups), refusals }
 }
 
-fn make_loads(canner: Canner, groups: Groups) -> List<Load> {
-  proved require every _, group in groups {
-    every jars in group { canner.holds.has(jars.kind.size) }
+fn make_loads(kitchen: Kitchen, groups: Groups) -> List<Load> {
+  proved require every to, group in groups {
+    kitchen.canner(to.canner) is some(canner)
+      and every jars in group { canner.holds.has(jars.kind.size) }
   }
 
-  claim every load in result { load.contents.size > 0 and fits(canner, load.contents) }
+  claim every load in result { fits_in(kitchen, load) }
   claim every load in result { comes_from(groups, load) }
   claim every kind: Kind { count_loaded(kind, result) == count_grouped(kind, groups) }
 
   var loads = List<Load>()
-  entries = groups.entry_list()
+  entries = groups.entry_list().sorted_by(entry => entry.key.canner)
   for at, entry in entries {
     invariant every kind: Kind {
       count_loaded(kind, loads) == entries[..at].sum(done => count_of(kind, done.value))
     }
 
+    to = entry.key
+    canner = kitchen.canner(to.canner) else panic("the kitchen chose that canner")
     racks = packing.pack(canner, entry.value)
-    loads.append(racks.map(rack => Load { settings: entry.key, contents: rack.contents }))
+    loads.append(racks.map(rack => Load {
+      canner: to.canner,
+      settings: to.settings,
+      contents: rack.contents,
+    }))
   }
 
   loads
 }
 
+spec fn fits_in(kitchen: Kitchen, load: Load) -> Bool {
+  load.contents.size > 0
+    and kitchen.canner(load.canner) is some(canner)
+    and fits(canner, load.contents)
+}
+
 spec fn comes_from(groups: Groups, load: Load) -> Bool {
-  groups.get(load.settings) is some(group) and every jars in load.contents {
-    any given in group { given.kind == jars.kind }
-  }
+  groups.get(Destination { canner: load.canner, settings: load.settings }) is some(group)
+    and every jars in load.contents {
+      any given in group { given.kind == jars.kind }
+    }
 }

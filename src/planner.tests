@@ -1,4 +1,5 @@
-import ./altitude { Altitude }
+import ./canner { Canner }
+import ./kitchen { NamedCanner }
 import ./tables { Method, Pressure }
 
 // Generated cases use so few values that rows and jars often match, overlap and disagree.
@@ -51,8 +52,8 @@ fn planned(harvest: [(Few, Sort)], processes: [Process], level: Level, method: M
   plan(
     harvest.map(((count, sort)) => Jars { kind: sort.kind(), count }),
     processes.map(process => process.row()),
-    Conditions { altitude: feet(level), method },
-    pot,
+    feet(level),
+    :single(pot, method),
   )
 }
 
@@ -72,7 +73,27 @@ test "a size that the canner doesn't hold is refused" {
   gallons = Sort { ..berries, size: :gallon }
   processes = [Process { sort: gallons, top: 0, added_minutes: 0, psi: 0 }]
   refusal = Refusal { jars: Jars { kind: gallons.kind(), count: 2 }, reason: :not_in_canner }
-  expect planned([(2, gallons)], processes, 0, none) == Plan { loads: [], refusals: [refusal] }
+  day = planned([(2, gallons)], processes, 0, none)
+  expect day.loads.is_empty() and day.refusals == [refusal]
+}
+
+fn named(name: Str, size: JarSize, count: Few) -> NamedCanner {
+  var canner = Canner()
+  canner.add_size(size.name, count)
+  NamedCanner { name, method: :water_bath, canner }
+}
+
+test "loads come canner by canner, and two canners never share one" {
+  rows = [berries, plums].map(sort => Process { sort, top: 0, added_minutes: 0, psi: 0 }.row())
+  harvest = [Jars { kind: berries.kind(), count: 5 }, Jars { kind: plums.kind(), count: 4 }]
+  canners: List<NamedCanner> = [
+    named("idle", :gallon, 1),
+    named("tall", :quart, 3),
+    named("wide", :pint, 4),
+  ]
+  loads = plan(harvest, rows, feet(0), :named(canners)).loads
+  expect loads.map(load => (load.canner, load.contents.map(jars => jars.count)))
+    == [(1, [3]), (1, [1]), (2, [4]), (2, [1])]
 }
 
 test "each jar goes where a plain reading of the tables sends it" (

@@ -1,20 +1,25 @@
 // Writes a plan for a person to follow.
+import ./altitude { Altitude }
 import ./jars { Jars, Kind }
 import ./kitchen { Reason }
 import ./planner { Plan }
-import ./tables { Conditions, Gap, Settings }
+import ./tables { Gap, Settings }
 
-pub fn write(plan: Plan, conditions: Conditions) -> Text {
+pub fn write(plan: Plan, altitude: Altitude) -> Text {
   loaded = plan.loads.sum(load => load.contents.sum(jars => jars.count))
   refused = plan.refusals.sum(refusal => refusal.jars.count)
   var text = "{loaded.with_noun("jar", "jars")} in {plan.loads.size.with_noun("load", "loads")}"
   text.add(", {refused.with_commas()} refused.\n")
   if loaded > 0 {
-    text.add("Times and pressures are already adjusted for {conditions.altitude}.\n")
+    text.add("Times and pressures are already adjusted for {altitude}.\n")
   } else if refused > 0 {
     // There's no load to show which method was used.
-    method = conditions.method?.label else "any method"
-    text.add("The tables were searched for {method} at {conditions.altitude}.\n")
+    searched = match plan.kitchen {
+      :single(_, method) => method?.label else "any method"
+      :named(_) => "your canners"
+    }
+
+    text.add("The tables were searched for {searched} at {altitude}.\n")
   }
 
   for at, load in plan.loads {

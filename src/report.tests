@@ -1,21 +1,23 @@
-import ./altitude { Altitude }
+import ./canner { Canner }
+import ./kitchen { Kitchen }
 import ./planner { Load, Refusal }
 import ./tables { Pressure }
 
 const home = Altitude { amount: 2500, unit: :feet }
-const at_home = Conditions { altitude: home }
+const one_pot = Kitchen.single(Canner(), none)
 const figs = Jars { kind: Kind { fruit: "figs", pack: "raw", size: "pint" }, count: 1 }
 const boil = Settings { method: :water_bath, pressure: none, minutes: 25 }
 
 test "an empty plan" {
-  expect write(Plan { loads: [], refusals: [] }, at_home) == "0 jars in 0 loads, 0 refused.\n"
+  expect write(Plan { kitchen: one_pot, loads: [], refusals: [] }, home)
+    == "0 jars in 0 loads, 0 refused.\n"
 }
 
 test "loads come first, and then refusals" {
   plums = Jars { kind: Kind { fruit: "plums", pack: "hot", size: "quart" }, count: 4 }
-  loads: List<Load> = [Load { settings: boil, contents: [plums, figs] }]
+  loads: List<Load> = [Load { canner: 0, settings: boil, contents: [plums, figs] }]
   refusals: List<Refusal> = [Refusal { jars: Jars { ..figs, count: 2 }, reason: :not_in_canner }]
-  expect write(Plan { loads, refusals }, at_home) == """
+  expect write(Plan { kitchen: one_pot, loads, refusals }, home) == """
     5 jars in 1 load, 2 refused.
     Times and pressures are already adjusted for 2500 ft.
 
@@ -41,10 +43,12 @@ test "a pressure keeps its digits and its unit" {
 
 test "a load's time and counts are printed whole, however large" (minutes: u32, count: jars.Count) {
   loads: List<Load> = [
-    Load { settings: Settings { ..boil, minutes }, contents: [Jars { ..figs, count }] },
+    Load { canner: 0, settings: Settings { ..boil, minutes }, contents: [Jars { ..figs, count }] },
   ]
-  lines =
-    write(Plan { loads, refusals: [] }, at_home).replace(",", "").lines().map(line => "{line}")
+  lines = write(Plan { kitchen: one_pot, loads, refusals: [] }, home)
+    .replace(",", "")
+    .lines()
+    .map(line => "{line}")
   expect lines[3].starts_with("Load 1: water-bath for {minutes} minute")
   expect lines[4] == "  {count} x pint figs raw pack"
 }
