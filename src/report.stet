@@ -1,16 +1,14 @@
 // Writes a plan for a person to follow.
 import ./altitude { Altitude }
 import ./jars { Jars, Kind }
-import ./kitchen { Reason }
-import ./planner { Plan }
+import ./kitchen { NamedCanner, Reason }
+import ./planner { Load, Plan }
 import ./tables { Gap, Settings }
 
 pub fn write(plan: Plan, altitude: Altitude) -> Text {
-  loaded = plan.loads.sum(load => load.contents.sum(jars => jars.count))
   refused = plan.refusals.sum(refusal => refusal.jars.count)
-  var text = "{loaded.with_noun("jar", "jars")} in {plan.loads.size.with_noun("load", "loads")}"
-  text.add(", {refused.with_commas()} refused.\n")
-  if loaded > 0 {
+  var text = "{describe_loads(plan.loads)}, {refused.with_commas()} refused.\n"
+  if plan.loads.size > 0 {
     text.add("Times and pressures are already adjusted for {altitude}.\n")
   } else if refused > 0 {
     // There's no load to show which method was used.
@@ -22,8 +20,12 @@ pub fn write(plan: Plan, altitude: Altitude) -> Text {
     text.add("The tables were searched for {searched} at {altitude}.\n")
   }
 
+  if plan.kitchen is :named(canners) { text.add(canner_totals(canners, plan.loads)) }
+
   for at, load in plan.loads {
-    text.add("\nLoad {at + 1}: {describe_settings(load.settings)}\n")
+    text.add("\nLoad {at + 1}")
+    if plan.kitchen is :named(canners) { text.add(", in {canners[load.canner].name}") }
+    text.add(": {describe_settings(load.settings)}\n")
     for jars in load.contents { text.add("  {describe_jars(jars)}\n") }
   }
 
@@ -33,6 +35,22 @@ pub fn write(plan: Plan, altitude: Altitude) -> Text {
   }
 
   text
+}
+
+// The planner keeps each canner's loads together.
+fn canner_totals(canners: [NamedCanner], loads: [Load]) -> Text {
+  var text = ""
+  for own in loads.chunks_by(load => load.canner) {
+    time = own.sum(load => load.settings.minutes).with_noun("minute", "minutes")
+    text.add("{canners[own[0].canner].name}: {describe_loads(own)}, {time} of processing.\n")
+  }
+
+  text
+}
+
+fn describe_loads(loads: [Load]) -> Text {
+  loaded = loads.sum(load => load.contents.sum(jars => jars.count))
+  "{loaded.with_noun("jar", "jars")} in {loads.size.with_noun("load", "loads")}"
 }
 
 fn describe_settings(settings: Settings) -> Text {

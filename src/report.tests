@@ -1,6 +1,6 @@
 import ./canner { Canner }
 import ./kitchen { Kitchen }
-import ./planner { Load, Refusal }
+import ./planner { Refusal }
 import ./tables { Pressure }
 
 const home = Altitude { amount: 2500, unit: :feet }
@@ -27,6 +27,53 @@ test "loads come first, and then refusals" {
 
     Refused, and not in any load:
       2 x pint, figs, raw pack: --holds doesn't say how many pint jars the canner holds
+
+    """
+}
+
+const three_pots = Kitchen.named(["small pot", "idle pot", "big pot"].map(name => NamedCanner {
+  name,
+  method: :water_bath,
+  canner: Canner(),
+}))
+
+test "each canner that has a load gets a line of totals, and is named in its loads" {
+  long = Settings { ..boil, minutes: 999 }
+  loads: List<Load> = [
+    Load { canner: 0, settings: Settings { ..boil, minutes: 1 }, contents: [figs] },
+    Load { canner: 2, settings: long, contents: [Jars { ..figs, count: 1200 }, figs] },
+    Load { canner: 2, settings: boil, contents: [figs] },
+  ]
+  expect write(Plan { kitchen: three_pots, loads, refusals: [] }, home) == """
+    1,203 jars in 3 loads, 0 refused.
+    Times and pressures are already adjusted for 2500 ft.
+    small pot: 1 jar in 1 load, 1 minute of processing.
+    big pot: 1,202 jars in 2 loads, 1,024 minutes of processing.
+
+    Load 1, in small pot: water-bath for 1 minute
+      1 x pint, figs, raw pack
+
+    Load 2, in big pot: water-bath for 999 minutes
+      1200 x pint, figs, raw pack
+      1 x pint, figs, raw pack
+
+    Load 3, in big pot: water-bath for 25 minutes
+      1 x pint, figs, raw pack
+
+    """
+}
+
+test "a plan with no loads has no canner's totals" {
+  empty = Plan { kitchen: three_pots, loads: [], refusals: [] }
+  expect write(empty, home) == "0 jars in 0 loads, 0 refused.\n"
+
+  refusals: List<Refusal> = [Refusal { jars: figs, reason: :not_in_tables(:fruit) }]
+  expect write(Plan { ..empty, refusals }, home) == """
+    0 jars in 0 loads, 1 refused.
+    The tables were searched for your canners at 2500 ft.
+
+    Refused, and not in any load:
+      1 x pint, figs, raw pack: the tables don't cover this fruit
 
     """
 }
