@@ -5,6 +5,7 @@ import printf
 import system
 import ./altitude { Altitude }
 import ./canner { Canner }
+import ./canners_file
 import ./jars { Count, Jars }
 import ./jars_file
 import ./kitchen { Kitchen }
@@ -23,17 +24,21 @@ data Options {
   altitudes: List<Altitude>,   // where you are, such as 1200ft or 365m (required; the last counts)
   holds: List<(Text, Count)>,  // how many jars of a size fill the canner (one for each size)
   methods: List<Method>,       // use only this method's rows (the last counts)
+  canners: cli.File?,          // a CSV file of your canners, in place of --holds and --method
 }
-  where altitudes.size > 0, "--altitude is needed",
+  where canners is none or (holds.is_empty() and methods.is_empty()),
+    "--canners can't be used with --holds or --method",
+    altitudes.size > 0, "--altitude is needed",
     tables.size > 0, "--table is needed",
-    holds.size > 0, "--holds is needed"
+    canners is not none or holds.size > 0, "--holds is needed"
 
 Options is cli.Cli {
   jars as "JARS",
   tables as "--table FILE",
   altitudes as "--altitude HEIGHT",
   holds as "--holds SIZE=COUNT",
-  methods as "--method"
+  methods as "--method",
+  canners as "--canners FILE"
 }
 
 fn Options.altitude(self) -> Altitude { @altitudes[@altitudes.size - 1] }
@@ -77,32 +82,41 @@ fn make_plan(options: Options) -> planner.Plan {
   claim if succeeds {
     read_canner never failed
       and io.read_text never failed
+      and canners_file.read never failed
       and jars_file.read never failed
       and table_file.read never failed
   }
 
   // What's parsed is all of the text that was just read.
   claim before jars_file.read(text) { last io.read_text returned whole and whole == text }
+  claim before canners_file.read(text) { last io.read_text returned whole and whole == text }
   claim before table_file.read(text, _) { last io.read_text returned whole and whole == text }
 
-  // The jars come from the file that was named for them, and no table's file goes unread.
+  // The jars and the canners come from the files named for them, and no table's file goes unread.
   claim before jars_file.read(_) {
     last io.read_text(path) returned _ and path == options.jars.path()
+  }
+
+  claim before canners_file.read(_) {
+    options.canners is some(file) and (last io.read_text(path) returned _ and path == file.path())
   }
 
   claim if succeeds {
     every file in options.tables { io.read_text(file.path()) returned _ }
   }
 
-  // The plan is the planner's, for the jars and the canner that were read.
+  // The plan is the planner's, for the jars and the canners that were read.
   claim planner.plan.calls.size <= 1
   claim if succeeds { last planner.plan returned plan and plan == result }
   claim before planner.plan(harvest, _, altitude, kitchen) {
     altitude == options.altitude()
       and (last jars_file.read returned listed and listed == harvest)
-      and (last read_canner(holds) returned given
-        and holds == options.holds
-        and kitchen == :single(given, options.methods.last()))
+      and match kitchen {
+        :single(pot, method) => options.canners is none
+          and method == options.methods.last()
+          and (last read_canner(holds) returned given and holds == options.holds and given == pot)
+        :named(canners) => last canners_file.read returned named and named == canners
+      }
   }
 
   // The harm: the plan is held in memory, so the planner never gets more than a day's jars.
@@ -119,7 +133,12 @@ fn make_plan(options: Options) -> planner.Plan {
       })
   }
 
-  kitchen = Kitchen.single(read_canner(options.holds), options.methods.last())
+  kitchen = if options.canners is some(file) {
+    Kitchen.named(read_file(file, text => canners_file.read(text)))
+  } else {
+    Kitchen.single(read_canner(options.holds), options.methods.last())
+  }
+
   harvest = read_file(options.jars, text => jars_file.read(text))
   var rows = List<Row>()
   for file in options.tables {
@@ -149,7 +168,7 @@ fn main() -> u8 {
 
   claim if make_plan failed _ { result == 2 }
 
-  options = cli.read<Options>("canplan") catch e { return cli.report(e) }
+  options = cli.read<Options>("canplan", reject_repeats: true) catch e { return cli.report(e) }
   plan = make_plan(options) catch e {
     return io.report(2, "canplan: {system.unquoted_line(e.message)}")
   }
