@@ -724,7 +724,8 @@ fn read_plan(stdout: Str) -> Reading {
   reading
 }
 
-fn check_against_model(harvest: [(Sort, Few)], processes: [Process], feet: Int, method: Str?) {
+// Writes the tables a and b. Returns each row with its file and line.
+fn write_tables(processes: [Process]) -> List<(Process, Text)> {
   var rows = List<(Process, Text)>()
   for name in ["a", "b"] {
     own = processes.filter(process => process.is_in_a == (name == "a"))
@@ -732,10 +733,19 @@ fn check_against_model(harvest: [(Sort, Few)], processes: [Process], feet: Int, 
     for at, process in own { rows.push((process, "{name}:{at + 2}")) }
   }
 
-  var text = "count,size,pack,fruit\n", jars = Map<(Text, Outcome), Int>(), headings = List<Text>()
+  rows
+}
+
+fn write_jars(harvest: [(Sort, Few)]) {
+  lines = harvest.map(((sort, count)) => "{count},{sort.size},{sort.pack},{sort.fruit}\n")
+  write_file("jars", "count,size,pack,fruit\n" + lines.join(""))
+}
+
+fn check_against_model(harvest: [(Sort, Few)], processes: [Process], feet: Int, method: Str?) {
+  rows = write_tables(processes)
+  var jars = Map<(Text, Outcome), Int>(), headings = List<Text>()
   var loaded = 0, refused = 0
   for (sort, count) in harvest {
-    text.add("{count},{sort.size},{sort.pack},{sort.fruit}\n")
     outcome = outcome_for(sort, rows, feet, method)
     jars.get_or_insert(("{sort.size}, {sort.fruit}, {sort.pack} pack", outcome), 0) += count
     match outcome {
@@ -747,7 +757,7 @@ fn check_against_model(harvest: [(Sort, Few)], processes: [Process], feet: Int, 
     }
   }
 
-  write_file("jars", text)
+  write_jars(harvest)
   choice = if method is some(name) { "--method {name}" } else { "" }
   run = run_command(
     "jars --table a --table b --holds pint=4 --holds quart=3 --altitude {feet}ft {choice}"
@@ -798,4 +808,129 @@ test "two kinds of jar share a load only if their settings match in every way" w
       none,
     )
   )
+}
+
+// With --canners, the model does what the owner did by hand: it splits the jars among the canners,
+// plans each share with --holds and --method, and adds up the times.
+type Pot = red | green | blue
+data PotLine { pot: Pot, size: JarSize, count: Few }
+type PotLines = List<PotLine> where 1 <= it.size <= 8
+data OwnPot { pot: Pot, method: Text, holds: Map<JarSize, Few> }
+type Routing = to(Pot) | refused(Text)
+
+fn write_canners(lines: [PotLine], ways: [Way; 3]) -> List<OwnPot> {
+  var text = "size,count,method,canner\n", canners = Map<Pot, OwnPot>()
+  for line in lines {
+    method = ways[Int(line.pot)].method
+    edit owned = canners.get_or_insert(line.pot, OwnPot { pot: line.pot, method, holds: Map() })
+    if owned.holds.has(line.size) { continue }
+    owned.holds[line.size] = line.count
+    text.add("{line.size},{line.count},{method},{line.pot}\n")
+  }
+
+  write_file("canners", text)
+  canners.values()
+}
+
+fn route(sort: Sort, rows: [(Process, Text)], feet: Int, canners: [OwnPot]) -> Routing {
+  covering = rows.filter(((row, _)) => row.sort == sort and row.bottom <= feet <= row.bottom + 1)
+  if covering.is_empty() {
+    :refused(reason) = outcome_for(sort, rows, feet, none) else panic("no row covers it")
+    return :refused(reason)
+  }
+
+  for owned in canners {
+    own = covering.filter(((row, _)) => row.way.method == owned.method)
+    if own.is_empty() or not owned.holds.has(sort.size) { continue }
+    (_, other) =
+      own.first_where(((row, _)) => row.heading() != own[0].0.heading()) else return :to(owned.pot)
+    return :refused("the rows at {own[0].1} and {other} give different settings")
+  }
+
+  methods =
+    ["water-bath", "dial-gauge"].filter(name => covering.any(((row, _)) => row.way.method == name))
+  :refused("these jars need a {methods.join(" or ")} canner that holds {sort.size} jars")
+}
+
+// Each load's text, from its settings on.
+fn loads_alone(owned: OwnPot, share: [(Sort, Few)], feet: Int) -> List<Text> {
+  write_jars(share)
+  holds = owned.holds.map((size, count) => "--holds {size}={count}").join(" ")
+  run = run_command("jars --table a --table b --altitude {feet}ft --method {owned.method} {holds}")
+  expect run.exit_code == 0
+  run.stdout.split_text("\nLoad ")
+    .list()[1..]
+    .map(load => "{load.cut_text(": ").1 else panic("a heading")}")
+}
+
+fn minutes_of(load: Str) -> Int {
+  (load.cut_text(" for ").1 else panic("a time")).cut(' ').0.to_int() else panic("a number")
+}
+
+fn plan_by_hand(
+  harvest: [(Sort, Few)],
+  rows: [(Process, Text)],
+  feet: Int,
+  canners: [OwnPot],
+) -> CommandResult {
+  var totals = "", loads = "", load_count = 0, loaded = 0
+  for owned in canners {
+    share = harvest.filter(((sort, _)) => route(sort, rows, feet, canners) == :to(owned.pot))
+    if share.is_empty() { continue }
+    own = loads_alone(owned, share, feet)
+    count = share.sum(line => line.1)
+    totals.add("{owned.pot}: {count.with_noun("jar")} in {own.size.with_noun("load")}, ")
+    totals.add("{own.sum(load => minutes_of(load)).with_commas()} minutes of processing.\n")
+    loaded += count
+    for load in own {
+      load_count += 1
+      loads.add("\nLoad {load_count}, in {owned.pot}: {load}")
+    }
+  }
+
+  var refusals = Map<Text, Int>()
+  for (sort, count) in harvest {
+    if route(sort, rows, feet, canners) is :refused(reason) {
+      refusals.get_or_insert("{sort.size}, {sort.fruit}, {sort.pack} pack: {reason}", 0) += count
+    }
+  }
+
+  refused = refusals.values().sum()
+  var stdout = "{loaded.with_noun("jar")} in {load_count.with_noun("load")}, {refused} refused.\n"
+  if loaded > 0 {
+    stdout.add("Times and pressures are already adjusted for {feet} ft.\n{totals}{loads}")
+  } else if refused > 0 {
+    stdout.add("The tables were searched for your canners at {feet} ft.\n")
+  }
+
+  if refused > 0 { stdout.add("\nRefused, and not in any load:\n") }
+  for line, count in refusals { stdout.add("  {count} x {line}\n") }
+  CommandResult { exit_code: if refused == 0 { 0 } else { 1 }, stdout }
+}
+
+test "a plan across canners is what splitting the jars by hand gives" (
+  harvest: Harvest,
+  processes: Processes,
+  usual_ways: List<Way>,
+  feet: Level,
+  lines: PotLines,
+  ways: [Way; 3],
+) with scenarios {
+  // These rows make it likely that several canners get a share.
+  for_jars = harvest.first_items(usual_ways.size).map(line => line.0)
+  added = List.filled_by(for_jars.size, at => Process {
+    sort: for_jars[at],
+    way: usual_ways[at],
+    is_longer: false,
+    added: 0,
+    bottom: feet,
+    is_in_a: false,
+  })
+
+  with_tool(() => {
+    rows = write_tables(processes + added)
+    expected = plan_by_hand(harvest, rows, feet, write_canners(lines, ways))
+    write_jars(harvest)
+    expect run_command("jars --table a --table b --altitude {feet}ft --canners canners") == expected
+  })
 }
