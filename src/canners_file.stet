@@ -2,15 +2,79 @@
 import ./canner { Canner }
 import ./jars_file
 import ./kitchen { NamedCanner }
-import ./sheet { Line, Mistake }
+import ./sheet { Line, Mistake, is_printable }
 import ./table_file
+import ./tables { Method }
 
 const columns: [Str] = ["canner", "method", "size", "count"]
 
-// The canners are in the order of their first lines.
+spec fn is_about(line: Line, named: NamedCanner) -> Bool { line.name_in("canner") == named.name }
+
+// The canner has the line's method, and the line's count for its size.
+spec fn follows(named: NamedCanner, line: Line) -> Bool {
+  is_about(line, named)
+    and (line.cell("method") is some(method) and Method.read(method) == named.method)
+    and line.name_in("size") is some(size)
+    and named.canner.holds.get(size) is some(count)
+    and line.number_in("count") == count
+}
+
+// Each line is followed, and there are no more sizes than lines, so none is made up or repeated.
+spec fn are_canners_of(canners: [NamedCanner], lines: [Line]) -> Bool {
+  (every line in lines {
+    any named in canners { follows(named, line) }
+  }) and canners.sum(named => named.canner.holds.size) == lines.size
+}
+
+spec fn names_by_first_line(lines: [Line]) -> [Text] {
+  last = lines.last() else return []
+  earlier = names_by_first_line(lines[..lines.size - 1])
+  if last.name_in("canner") is some(name) and not earlier.has(name) {
+    earlier + [name]
+  } else {
+    earlier
+  }
+}
+
+spec fn has_line(canners: Map<Text, NamedCanner>, line: Line) -> Bool {
+  line.name_in("canner") is some(name) and canners.get(name) is some(named) and follows(named, line)
+}
+
+spec fn count_sizes(canners: Map<Text, NamedCanner>) -> Int {
+  canners.values().sum(named => named.canner.holds.size)
+}
+
 pub fn read(text: Str) -> List<NamedCanner> {
+  // A broken or empty file never passes.
+  claim if sheet.read(text, columns) fails _ { fails }
+  claim if succeeds { result.size > 0 }
+
+  // Each canner has a name of its own, which is safe to print.
+  claim if succeeds {
+    every at, named in result {
+      is_printable(named.name) and every earlier in result[..at] { earlier.name != named.name }
+    }
+  }
+
+  claim if succeeds and sheet.read(text, columns) returns lines { are_canners_of(result, lines) }
+
+  // The canners are in the order of their first lines.
+  claim if succeeds and sheet.read(text, columns) returns lines {
+    result.map(named => named.name) == names_by_first_line(lines)
+  }
+
   var canners = Map<Text, NamedCanner>()
-  for line in sheet.read(text, columns) { add_line(edit canners, line) }
+  lines = sheet.read(text, columns)
+  for at, line in lines {
+    invariant every name, named in canners { named.name == name and is_printable(name) }
+    invariant every done in lines[..at] { has_line(canners, done) }
+    invariant count_sizes(canners) == at
+    invariant canners.keys() == names_by_first_line(lines[..at])
+
+    prove lines[..at + 1][..at] == lines[..at] and lines[..at + 1].last() == line
+    add_line(edit canners, line)
+  }
+
   if canners.is_empty() {
     fail Mistake { line: 1, message: "the file lists no canners" }
   }
@@ -19,6 +83,29 @@ pub fn read(text: Str) -> List<NamedCanner> {
 }
 
 fn add_line(edit canners: Map<Text, NamedCanner>, line: Line) {
+  proved require every key, named in canners { named.name == key and is_printable(key) }
+  claim if succeeds {
+    every key, named in canners { named.name == key and is_printable(key) }
+  }
+
+  claim if succeeds { has_line(canners, line) }
+  claim if succeeds {
+    every other: Line {
+      if has_line(old canners, other) { has_line(canners, other) }
+    }
+  }
+
+  claim if succeeds { count_sizes(canners) == count_sizes(old canners) + 1 }
+  claim if succeeds {
+    line.name_in("canner") is some(given)
+      and canners.keys()
+        == if (old canners).keys().has(given) {
+          (old canners).keys()
+        } else {
+          (old canners).keys() + [given]
+        }
+  }
+
   name = line.name("canner")
   method = table_file.read_method(line)
   size = line.name("size")

@@ -56,6 +56,8 @@ pub fn read(text: Str) -> List<Jars> {
       and result.sum(jars => jars.count) == lines.sum(line => line.number_in("count") else 0)
   }
 
+  claim if succeeds { result.sum(jars => jars.count) <= 1_000_000 }
+
   // If no line has a mistake of its own, the file is accepted exactly if it's within the limit.
   claim if sheet.read(text, columns) returns lines and (every line in lines { is_sound(line) }) {
     succeeds == (lines.sum(line => line.number_in("count") else 0) <= 1_000_000)

@@ -27,8 +27,8 @@ spec fn count_refused(kind: Kind, refusals: [Refusal]) -> Int {
   refusals.sum(refusal => if refusal.jars.kind == kind { refusal.jars.count } else { 0 })
 }
 
-// Loads come canner by canner. A canner's loads with the same settings come together, in the order
-// in which the harvest first needs them.
+// A canner's loads with the same settings come together, in the order in which the harvest first
+// needs them.
 pub fn plan(harvest: [Jars], rows: [Row], altitude: Altitude, kitchen: Kitchen) -> Plan {
   claim identical(result.kitchen, kitchen)
 
@@ -71,6 +71,9 @@ pub fn plan(harvest: [Jars], rows: [Row], altitude: Altitude, kitchen: Kitchen) 
     }
   }
 
+  // Loads come canner by canner, which the report's totals rely on.
+  claim is_by_canner(result.loads)
+
   // No jar is refused without cause, and the reason that's given is true.
   claim every refusal in result.refusals {
     kitchen.has_cause(refusal.reason, rows, refusal.jars.kind, altitude)
@@ -108,12 +111,18 @@ fn make_loads(kitchen: Kitchen, groups: Groups) -> List<Load> {
   }
 
   claim every load in result { fits_in(kitchen, load) }
+  claim is_by_canner(result)
   claim every load in result { comes_from(groups, load) }
   claim every kind: Kind { count_loaded(kind, result) == count_grouped(kind, groups) }
 
   var loads = List<Load>()
   entries = groups.entry_list().sorted_by(entry => entry.key.canner)
   for at, entry in entries {
+    invariant is_by_canner(loads)
+    invariant every load in loads {
+      every later in entries[at..] { load.canner <= later.key.canner }
+    }
+
     invariant every kind: Kind {
       count_loaded(kind, loads) == entries[..at].sum(done => count_of(kind, done.value))
     }
@@ -129,6 +138,10 @@ fn make_loads(kitchen: Kitchen, groups: Groups) -> List<Load> {
   }
 
   loads
+}
+
+spec fn is_by_canner(loads: [Load]) -> Bool {
+  every at in 1..loads.size { loads[at - 1].canner <= loads[at].canner }
 }
 
 spec fn fits_in(kitchen: Kitchen, load: Load) -> Bool {
