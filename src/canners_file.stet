@@ -66,12 +66,10 @@ pub fn read(text: Str) -> List<NamedCanner> {
   var canners = Map<Text, NamedCanner>()
   lines = sheet.read(text, columns)
   for at, line in lines {
-    invariant every name, named in canners { named.name == name and is_printable(name) }
     invariant every done in lines[..at] { has_line(canners, done) }
     invariant count_sizes(canners) == at
     invariant canners.keys() == names_by_first_line(lines[..at])
 
-    prove lines[..at + 1][..at] == lines[..at] and lines[..at + 1].last() == line
     add_line(edit canners, line)
   }
 

@@ -118,6 +118,7 @@ fn make_loads(kitchen: Kitchen, groups: Groups) -> List<Load> {
   var loads = List<Load>()
   entries = groups.entry_list().sorted_by(entry => entry.key.canner)
   for at, entry in entries {
+    // The loads so far are in order, and no group that's left belongs ahead of them.
     invariant is_by_canner(loads)
     invariant every load in loads {
       every later in entries[at..] { load.canner <= later.key.canner }
