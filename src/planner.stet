@@ -50,13 +50,11 @@ pub fn plan(harvest: [Jars], rows: [Row], altitude: Altitude, kitchen: Kitchen) 
     }
   }
 
-  // Every load fits in its own canner, and none is empty.
-  claim every load in result.loads { fits_in(kitchen, load) }
-
-  // The harm: no canner is given a load of another method, or one that's too much for its counts.
-  claim if kitchen is :named(canners) {
-    every load in result.loads {
-      canners.get(load.canner) is some(named)
+  // Every load is in one of the canners, uses its method and fits by its counts. None is empty.
+  claim every load in result.loads {
+    load.contents.size > 0 and match kitchen {
+      :single(canner, _) => load.canner == 0 and fits(canner, load.contents)
+      :named(canners) => canners.get(load.canner) is some(named)
         and load.settings.method == named.method
         and fits(named.canner, load.contents)
     }
