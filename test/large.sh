@@ -42,6 +42,39 @@ awk '
   }
 ' out
 
+# The same day across canners. A thousand of them suit nothing, pints go to the small pot, and only
+# quarts are left for the big one.
+awk 'BEGIN {
+  print "canner,method,size,count"
+  for (idle = 0; idle < 1000; idle++) print "steamer " idle ",steam,pint,8"
+  print "small,water-bath,pint,4\nbig,water-bath,pint,9\nbig,water-bath,quart,7"
+}' > canners.csv
+
+code=0
+"$PROGRAM" jars.csv --table tables.csv --altitude 2500ft --canners canners.csv > out || code=$?
+[ "$code" = 1 ]
+
+awk '
+  function fail(why) { print "line " NR ": " why; failed = 1; exit }
+  /of processing/ { gsub(",", ""); printed[$1] = $2 " " $5 " " $7 }
+  /^Load/ { pot = $4; minutes = $7; used = 0; loads[pot]++; time[pot] += minutes }
+  /^Refused/ { exit }
+  /^  / {
+    big = ($3 == "quart,")
+    if (pot != (big ? "big:" : "small:")) fail("wrong canner")
+    if (minutes != 15 + (substr($4, 2) + 0) % 7 + big) fail("wrong time")
+    if ((used += $1) > (big ? 7 : 4)) fail("too full")
+    jars[pot] += $1
+  }
+  END {
+    for (pot in loads) {
+      right += (jars[pot] == 450000 && printed[pot] == jars[pot] " " loads[pot] " " time[pot])
+    }
+    if (!failed && right != 2) { print "wrong totals"; failed = 1 }
+    exit failed
+  }
+' out
+
 # That was the limit, so one jar more is a mistake.
 echo "f1,hot,pint,1" >> jars.csv
 code=0

@@ -14,6 +14,12 @@ plan > out || code=$?
 [ "$code" = 1 ]
 diff "$example/plan.txt" out
 
+code=0
+"$PROGRAM" "$example/jars.csv" --table "$example/tables.csv" --altitude 2500ft \
+  --canners "$example/canners.csv" > out || code=$?
+[ "$code" = 1 ]
+diff "$example/canners_plan.txt" out
+
 if [ -w /dev/full ]; then
   code=0
   plan > /dev/full 2> err || code=$?
