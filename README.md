@@ -22,14 +22,32 @@ That prints [example/plan.txt](example/plan.txt), which includes:
   the counts above, a quart takes 1/7 of it and a pint 1/9. Check that a mixed load goes on your rack.
 - `--table` can be repeated.
 - `--method` uses only one method's rows. You need it if the tables give several for a jar.
+- `--canners FILE` plans the day across several canners, in place of `--holds` and `--method`.
 
 It exits with 0 if every jar is in a load, 1 if some were refused, 2 for a mistake in the files or
 options (with no plan), and 3 if the plan couldn't be written.
 
+## Several canners
+    tmp/canplan example/jars.csv --table example/tables.csv --altitude 2500ft \
+      --canners example/canners.csv
+
+That prints [example/canners_plan.txt](example/canners_plan.txt). Loads come canner by canner, and
+each canner that has a load gets a line of totals:
+
+    tall cooker: 5 jars in 1 load, 10 minutes of processing.
+    big pot: 19 jars in 3 loads, 65 minutes of processing.
+
+    Load 1, in tall cooker: dial-gauge at 7 psi for 10 minutes
+
+A canner *suits* a jar if it holds that size, and a table row for its method covers the jar at your
+altitude. All jars of a kind go to the first canner that suits them. If that method's rows disagree
+about them, they're refused, and don't move on to a later canner. If the tables cover a jar but no
+canner suits it, the refusal says what canner it needs.
+
 ## The files
-Both are CSV in UTF-8, with a header row, and may have a `note` column, which is ignored. Names of
-fruits and sizes are your own, and have to match apart from case, spacing and invisible characters,
-such as the soft hyphens in pasted text.
+All are CSV in UTF-8, with a header row, and may have a `note` column, which is ignored. Names of
+fruits, sizes and canners are your own, and have to match apart from case, spacing and invisible
+characters, such as the soft hyphens in pasted text.
 
 **Check your spelling.** A misspelled or look-alike name, such as `peachs`, or `peaches` with a
 Cyrillic `а`, counts as a different name. A table row with such a name isn't used for your jars, and
@@ -41,6 +59,11 @@ doubled quotes. Lines may end in LF or CRLF, and blank lines are passed over.
 
 **Jars** have the columns `fruit`, `pack`, `size` and `count`. The file may list 1,000,000 jars in
 all, whether they'd be loaded or refused. More is a mistake, at the first line that passes the limit.
+
+**Canners** have the columns `canner`, `method`, `size` and `count`. Each line says how many jars of
+one size fill a canner, as `--holds` does. Canners are preferred in the order of their first lines,
+and two may have the same method. A second method for one canner, a size twice for one canner, or a
+file with no canners is a mistake.
 
 **A table** has a row for each fruit, pack, size, method and band of altitude:
 
@@ -63,25 +86,34 @@ all, whether they'd be loaded or refused. More is a mistake, at the first line t
 - Each kind of jar has the total that its lines give, and no line's jars go missing.
 - Each table line becomes one row, whose values come from its own cells. The row is for raw or hot
   pack, has a time, and has a pressure exactly if its method needs one.
-- The names of your jars hold no line break, escape code or other control character.
+- There's at least one canner. Each has one method, and just the sizes and counts that its lines
+  give, with no size twice. They're in the order of their first lines.
+- The names of your jars and canners hold no line break, escape code or other control character.
 
 **The limit:** no more than 1,000,000 jars are ever planned, loaded and refused together. A jars file
 that has no other mistake is accepted exactly if it lists that many or fewer.
 
-**Planning,** for any jars, tables, altitude and canner:
+**Planning,** for any jars, tables, altitude and canners:
 - A jar in a load is covered by a table row, and every row that covers it gives exactly that load's
-  method, pressure and adjusted time. With `--method`, only that method's rows count.
-- A jar is refused only if no row covers it, two that do disagree, or the canner doesn't hold its size.
+  method, pressure and adjusted time. With `--method` or `--canners`, only the rows for that method,
+  or for that canner's, count.
+- With `--holds`, a jar is refused only if no row covers it, two that do disagree, or the canner
+  doesn't hold its size.
+- With `--canners`, a jar is only ever loaded in the first canner that suits it. It's refused only if
+  none does, or that canner's rows disagree about it.
 - A refusal's reason is true. If no row covers the jar, it names the first thing that the tables
-  lack, of fruit, pack, size, method and altitude. Putting the reason into words is only tested.
-- No load is empty, a load's jars add up to no more than the whole canner, and it never has more of
-  one size than the canner holds.
+  lack, of fruit, pack, size, method (with `--method`) and altitude. If it asks for another canner,
+  it lists just the methods that cover the jar. Putting the reason into words is only tested.
+- Every load is in one of your canners, and has that canner's method. No load is empty, a load's jars
+  add up to no more than its whole canner, and it never has more of one size than that canner holds.
+- Loads come canner by canner, in your order.
 - For each kind of jar, the loads and the refusals add up to the number that you have.
 
 **The command:**
-- A plan is only made once the jars file and every `--table` have been read, and parsed whole.
+- A plan is only made once the jars file, every `--table` and any canners file have been read, and
+  parsed whole.
 - The plan is made from the jars that were read, every row that was read from the tables, and just
-  the sizes and counts in `--holds`.
+  the sizes and counts in `--holds`, or the canners that were read.
 - If a file can't be read, or a mistake is found in it or in `--holds`, no plan is printed and the
   exit code is 2. Otherwise the plan is written once, and the exit code is 0, 1 or 3 as above.
 
@@ -89,15 +121,17 @@ that has no other mistake is accepted exactly if it lists that many or fewer.
 The proofs stop at these:
 - What a cell's text means: which names count as the same, and how a method, an altitude, a band or
   a pressure is spelled.
-- That good CSV and a good table are accepted, any mistakes beyond those above, and the messages and
-  line numbers.
-- Parsing the options, and which `--altitude` or `--method` counts.
-- Turning the plan into text, the order of its loads, and keeping escape codes in a file's name out
-  of it.
+- That good CSV, a good table and a good canners file are accepted, any mistakes beyond those above,
+  and the messages and line numbers.
+- Parsing the options, which of them go together, and which `--altitude` or `--method` counts.
+- Turning the plan into text, each canner's totals, the order of one canner's loads and of the
+  refusals, and keeping escape codes in a file's name out of the plan.
+- That each canner's loads are what `--holds` and `--method` would give for its jars.
 - Filling the loads well: jars of one size and setting take the fewest loads possible, while mixed
   sizes go largest first and may not.
 
-One test compares the whole command, from generated files to the printed plan, with a plain model,
-and a script checks the printed plan for a million jars. Overflow and indexes are checked at run
-time. It isn't proved that a run finishes: the files and the plan are held in memory.
-Each kind of jar is compared with every table row, which takes seconds for 10,000 kinds and 30,000 rows.
+Two tests compare the whole command, from generated files to the printed plan, with plain models of
+one canner and of several. A script checks both kinds of plan for a million jars. Overflow and
+indexes are checked at run time. It isn't proved that a run finishes: the files and the plan are held
+in memory. Each kind of jar is compared with every table row, which takes seconds for 10,000 kinds
+and 30,000 rows.
