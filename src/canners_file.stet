@@ -19,11 +19,22 @@ spec fn follows(named: NamedCanner, line: Line) -> Bool {
     and line.number_in("count") == count
 }
 
-// Each line is followed, and there are no more sizes than lines, so none is made up or repeated.
+// Each line is followed, and there are as many sizes as lines. With no repeats, none is made up.
 spec fn are_canners_of(canners: [NamedCanner], lines: [Line]) -> Bool {
   (every line in lines {
     any named in canners { follows(named, line) }
   }) and canners.sum(named => named.canner.holds.size) == lines.size
+}
+
+spec fn repeats(line: Line, other: Line) -> Bool {
+  line.name_in("canner") == other.name_in("canner")
+    and line.name_in("size") == other.name_in("size")
+}
+
+spec fn has_no_repeats(lines: [Line]) -> Bool {
+  every at in 0..lines.size {
+    every earlier in 0..at { not repeats(lines[at], lines[earlier]) }
+  }
 }
 
 spec fn names_by_first_line(lines: [Line]) -> [Text] {
@@ -56,7 +67,9 @@ pub fn read(text: Str) -> List<NamedCanner> {
     }
   }
 
-  claim if succeeds and sheet.read(text, columns) returns lines { are_canners_of(result, lines) }
+  claim if succeeds and sheet.read(text, columns) returns lines {
+    are_canners_of(result, lines) and has_no_repeats(lines)
+  }
 
   // The canners are in the order of their first lines.
   claim if succeeds and sheet.read(text, columns) returns lines {
@@ -67,6 +80,7 @@ pub fn read(text: Str) -> List<NamedCanner> {
   lines = sheet.read(text, columns)
   for at, line in lines {
     invariant every done in lines[..at] { has_line(canners, done) }
+    invariant has_no_repeats(lines[..at])
     invariant count_sizes(canners) == at
     invariant canners.keys() == names_by_first_line(lines[..at])
 
@@ -89,7 +103,7 @@ fn add_line(edit canners: Map<Text, NamedCanner>, line: Line) {
   claim if succeeds { has_line(canners, line) }
   claim if succeeds {
     every other: Line {
-      if has_line(old canners, other) { has_line(canners, other) }
+      if has_line(old canners, other) { has_line(canners, other) and not repeats(line, other) }
     }
   }
 
