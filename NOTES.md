@@ -1,12 +1,18 @@
 # Notes
 
+## Open question
+- What should happen to jars whose line names a canner that doesn't suit them? The ticket doesn't
+  say. They can't be loaded there (rules 1 and 4) or anywhere else (rule 11), so they're refused and
+  the rest of the day is planned. The reason names that canner, though nothing else in a plan marks
+  the jars that I placed. The other choice is to stop the run, as for a mistake.
+
 ## Rules that must always hold
 1. No jar gets a guessed setting. Its method, time and pressure come from a table row for its fruit,
    pack style and size, at my altitude.
 2. With `--holds`, a jar is refused if the tables don't cover it, if they disagree about it, or if
-   the canner doesn't hold its size. With `--canners`, it's refused if no canner suits it, or if the
-   rows for the first one that does disagree about it. No other jar is refused, and each refusal has
-   a reason that's true.
+   the canner doesn't hold its size. With `--canners`, it's refused if no canner suits it, if its
+   line names one that doesn't, or if the rows for its canner (rules 10 and 11) disagree about it.
+   No other jar is refused, and each refusal has a reason that's true.
 3. Jars share a load only when their adjusted settings match exactly.
 4. Every load is in one of my canners, uses that canner's method, and fits by that canner's own
    counts. None is empty.
@@ -17,8 +23,10 @@
    cell.
 9. I never get a plan for more than 1,000,000 jars, loaded and refused together, and a file with
    that many or fewer is never turned away for its total.
-10. With `--canners`, a jar is only ever loaded in the first canner that suits it. A canner suits a
-    jar if it holds that size, and a table row for its method covers the jar at my altitude.
+10. With `--canners`, a jar whose line names no canner is only ever loaded in the first that suits
+    it, whatever the other lines name. A canner suits a jar if it holds that size, and a table row
+    for its method covers the jar at my altitude.
+11. A jar whose line names a canner is never loaded in a different one.
 
 ## Other rules
 - Sizes may share a load. A jar takes 1/N of a canner that holds N of its size, and a load fits if
@@ -38,14 +46,18 @@
   own messages.
 - In a name, a no-break space is spacing. A tab or another control character inside one is a
   mistake.
-- Lines for the same kind of jar are added together. Names are printed as they're compared: in
-  lower case, with `ß` as `ss`, and without invisible characters. `I` always pairs with `i`, even in
-  Turkish.
-- A canner's loads with the same settings come together, in the order in which the jars file first
-  needs them. Refusals are in the jars file's order, whichever canner they were meant for.
+- Lines for the same kind of jar are added together if they end up in the same canner, or are
+  refused for the same reason. They take the place of the first of them.
+- Names are printed as they're compared: in lower case, with `ß` as `ss`, and without invisible
+  characters. `I` always pairs with `i`, even in Turkish.
+- A canner's loads with the same settings come together, in the order in which the lines that went
+  to it first need them. Refusals are in the jars file's order, whichever canner they were meant for.
 - A jar that no canner suits gets the first of these reasons that's true: the tables lack its fruit,
   pack or size; no row of any method covers it at my altitude; it needs another canner. The last
   lists every method that has a covering row, even one whose rows disagree.
+- A jar whose line names a canner that doesn't suit it gets the same reasons, and the last adds that
+  the named canner isn't such a one.
+- A `canner` cell with nothing but invisible characters isn't blank. It's a mistake.
 - If there are jars and all are refused, a plan with `--canners` says that the tables were searched
   for "your canners".
 - A canner whose counts are too large to combine exactly is a mistake, in `--holds` or at the line
