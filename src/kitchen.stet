@@ -1,4 +1,6 @@
-// The canners that the day is planned for, and which of them each kind of jar goes to.
+// The canners that the day is planned for, and which of them each jar goes to.
+//
+// A `pick` is the position of the canner that a jar's line names. Only named canners can be picked.
 import ./altitude { Altitude }
 import ./canner { Canner }
 import ./jars { Kind }
@@ -17,7 +19,8 @@ pub type Kitchen =
 pub type Reason =
   | not_in_tables(Gap)
   | not_in_canner
-  | needs_canner(List<Method>)  // The methods that cover the jar.
+  | needs_canner(List<Method>)         // The methods that cover the jar.
+  | unsuited_pick(Text, List<Method>)  // The picked canner's name, and those methods.
 
 // Jars may share a load only if they have the same destination.
 pub data Destination { canner: Size, settings: Settings }
@@ -59,6 +62,28 @@ pub spec fn is_first_to_suit(
     and every earlier in 0..at { not suits(canners[earlier], rows, kind, altitude) }
 }
 
+// The canner suits the jar, and is the one that was picked or, with no pick, the first that does.
+spec fn is_meant_for(
+  canners: [NamedCanner],
+  at: Int,
+  rows: [Row],
+  kind: Kind,
+  altitude: Altitude,
+  pick: Size?,
+) -> Bool {
+  if pick is some(picked) {
+    at == picked and at < canners.size and suits(canners[at], rows, kind, altitude)
+  } else {
+    is_first_to_suit(canners, at, rows, kind, altitude)
+  }
+}
+
+spec fn are_covering(methods: [Method], rows: [Row], kind: Kind, altitude: Altitude) -> Bool {
+  methods.size > 0 and every method: Method {
+    methods.has(method) == is_covered_by(method, rows, kind, altitude)
+  }
+}
+
 // The jar has to be refused, and the reason is true of it.
 pub spec fn Kitchen.has_cause(
   self,
@@ -66,26 +91,29 @@ pub spec fn Kitchen.has_cause(
   rows: [Row],
   kind: Kind,
   altitude: Altitude,
+  pick: Size?,
 ) -> Bool {
   match self {
     :single(canner, method) => match reason {
       :not_in_tables(gap) => is_real(gap, rows, kind, Conditions { altitude, method })
       :not_in_canner => not canner.holds.has(kind.size)
-      :needs_canner(_) => false
+      :needs_canner(_) | :unsuited_pick(_, _) => false
     }
     :named(canners) => match reason {
       :not_in_tables(gap) if gap is :disagreement(_, _) => any at in 0..canners.size {
-        is_first_to_suit(canners, at, rows, kind, altitude)
+        is_meant_for(canners, at, rows, kind, altitude, pick)
           and is_real(gap, rows, kind, Conditions { altitude, method: canners[at].method })
       }
       :not_in_tables(gap) => (every named in canners { not suits(named, rows, kind, altitude) })
         and gap is :fruit | :pack | :size | :altitude(_)
         and is_real(gap, rows, kind, Conditions { altitude })
       :needs_canner(methods) => (every named in canners { not suits(named, rows, kind, altitude) })
-        and methods.size > 0
-        and every method: Method {
-          methods.has(method) == is_covered_by(method, rows, kind, altitude)
-        }
+        and are_covering(methods, rows, kind, altitude)
+      :unsuited_pick(name, methods) => pick is some(at)
+        and canners.get(at) is some(named)
+        and named.name == name
+        and not suits(named, rows, kind, altitude)
+        and are_covering(methods, rows, kind, altitude)
       :not_in_canner => false
     }
   }
@@ -102,16 +130,23 @@ pub spec fn Kitchen.sends(
   rows: [Row],
   kind: Kind,
   altitude: Altitude,
+  pick: Size?,
 ) -> Bool {
   is_tested(rows, kind, @conditions(to.canner, altitude), to.settings) and match self {
     :single(canner, _) => to.canner == 0 and canner.holds.has(kind.size)
-    :named(canners) => is_first_to_suit(canners, to.canner, rows, kind, altitude)
+    :named(canners) => is_meant_for(canners, to.canner, rows, kind, altitude, pick)
   }
 }
 
-pub fn Kitchen.choose(self, rows: [Row], kind: Kind, altitude: Altitude) -> Choice {
-  claim if result is :loaded(to) { @sends(to, rows, kind, altitude) }
-  claim if result is :refused(reason) { @has_cause(reason, rows, kind, altitude) }
+pub fn Kitchen.choose(
+  self,
+  rows: [Row],
+  kind: Kind,
+  altitude: Altitude,
+  pick: Size? = none,
+) -> Choice {
+  claim if result is :loaded(to) { @sends(to, rows, kind, altitude, pick) }
+  claim if result is :refused(reason) { @has_cause(reason, rows, kind, altitude, pick) }
 
   match self {
     :single(canner, method) => match tables.look_up(rows, kind, Conditions { altitude, method }) {
@@ -119,17 +154,28 @@ pub fn Kitchen.choose(self, rows: [Row], kind: Kind, altitude: Altitude) -> Choi
       :covered(_) if not canner.holds.has(kind.size) => :refused(:not_in_canner)
       :covered(settings) => :loaded(Destination { canner: 0, settings })
     }
-    :named(canners) => choose_among(canners, rows, kind, altitude)
+    :named(canners) => choose_among(canners, rows, kind, altitude, pick)
   }
 }
 
-fn choose_among(canners: [NamedCanner], rows: [Row], kind: Kind, altitude: Altitude) -> Choice {
+fn choose_among(
+  canners: [NamedCanner],
+  rows: [Row],
+  kind: Kind,
+  altitude: Altitude,
+  pick: Size?,
+) -> Choice {
   methods = tables.covering_methods(rows, kind, altitude)
   if methods.is_empty() {
     return :refused(:not_in_tables(tables.first_missing(rows, kind, Conditions { altitude })))
   }
 
-  at = canners.find_where(named => methods.has(named.method) and named.canner.holds.has(kind.size))
+  if pick is some(picked) and not canners[picked].can_take(methods, kind.size) {
+    return :refused(:unsuited_pick(canners[picked].name, methods))
+  }
+
+  at = pick
+    else canners.find_where(named => named.can_take(methods, kind.size))
     else return :refused(:needs_canner(methods))
 
   // Rows that disagree need mending, so the jars don't move on to a later canner.
@@ -137,4 +183,8 @@ fn choose_among(canners: [NamedCanner], rows: [Row], kind: Kind, altitude: Altit
     :uncovered(gap) => :refused(:not_in_tables(gap))
     :covered(settings) => :loaded(Destination { canner: at, settings })
   }
+}
+
+fn NamedCanner.can_take(self, methods: [Method], size: Text) -> Bool {
+  methods.has(@method) and @canner.holds.has(size)
 }

@@ -57,7 +57,8 @@ test "what the tables lack is named ahead of what the canners do" {
     (Kind { ..pints, size: "quart" }, Gap.size),
     (pints, Gap.altitude(home)),
   )
-  expect kitchen_of([(:water_bath, "cup")]).choose([too_high(:steam)], kind, home)
+  pick: Size? = each(none, some(0))
+  expect kitchen_of([(:water_bath, "cup")]).choose([too_high(:steam)], kind, home, pick)
     == :refused(:not_in_tables(gap))
 }
 
@@ -65,4 +66,27 @@ test "jars that no canner suits are told each method that covers them, once and 
   rows = [row(:weighted_gauge, 8), too_high(:dial_gauge), row(:steam, 25), row(:steam, 30)]
   expect kitchen_of([(:dial_gauge, "pint"), (:steam, "quart")]).choose(rows, pints, home)
     == :refused(:needs_canner([:steam, :weighted_gauge]))
+}
+
+test "jars go to the canner that was picked, with its method's settings" {
+  kitchen = kitchen_of([(:steam, "pint"), (:water_bath, "pint"), (:steam, "pint")])
+  rows = [row(:water_bath, 20), row(:steam, 25)]
+  expect kitchen.choose(rows, pints, home, 0) == loaded(0, :steam, 25)
+  expect kitchen.choose(rows, pints, home, 1) == loaded(1, :water_bath, 20)
+  expect kitchen.choose(rows, pints, home, 2) == loaded(2, :steam, 25)
+}
+
+test "a picked canner that doesn't suit refuses the jars, though another would take them" {
+  (method, size) = each((Method.steam, "quart"), (:dial_gauge, "pint"), (:weighted_gauge, "pint"))
+  kitchen = kitchen_of([(:steam, "pint"), (method, size), (:steam, "pint")])
+  expect kitchen.choose([row(:steam, 25), too_high(:dial_gauge)], pints, home, 1)
+    == :refused(:unsuited_pick("{method.label} for {size}", [:steam]))
+}
+
+test "only the rows for the picked canner have to agree" {
+  rows = [row(:water_bath, 20), row(:steam, 25), row(:steam, 30)]
+  expect kitchen_of([(:steam, "pint"), (:water_bath, "pint")]).choose(rows, pints, home, 1)
+    == loaded(1, :water_bath, 20)
+  expect kitchen_of([(:water_bath, "pint"), (:steam, "pint")]).choose(rows, pints, home, 1)
+    == :refused(:not_in_tables(:disagreement("steam 25", "steam 30")))
 }

@@ -74,7 +74,7 @@ pub fn plan(harvest: [Jars], rows: [Row], altitude: Altitude, kitchen: Kitchen) 
 
   // No jar is refused without cause, and the reason that's given is true.
   claim every refusal in result.refusals {
-    kitchen.has_cause(refusal.reason, rows, refusal.jars.kind, altitude)
+    kitchen.has_cause(refusal.reason, rows, refusal.jars.kind, altitude, none)
   }
 
   // No jar is lost, invented or counted twice.
@@ -86,7 +86,8 @@ pub fn plan(harvest: [Jars], rows: [Row], altitude: Altitude, kitchen: Kitchen) 
   var groups = Groups(), refusals = List<Refusal>()
   for at, jars in harvest {
     invariant every to, group in groups {
-      group.size > 0 and every member in group { kitchen.sends(to, rows, member.kind, altitude) }
+      group.size > 0
+        and every member in group { kitchen.sends(to, rows, member.kind, altitude, none) }
     }
 
     invariant every kind: Kind {

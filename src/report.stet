@@ -3,7 +3,7 @@ import ./altitude { Altitude }
 import ./jars { Jars, Kind }
 import ./kitchen { NamedCanner, Reason }
 import ./planner { Load, Plan }
-import ./tables { Gap, Settings }
+import ./tables { Gap, Method, Settings }
 
 pub fn write(plan: Plan, altitude: Altitude) -> Text {
   refused = plan.refusals.sum(refusal => refusal.jars.count)
@@ -68,11 +68,14 @@ fn explain(reason: Reason, kind: Kind) -> Text {
   match reason {
     :not_in_tables(gap) => explain_gap(gap, kind)
     :not_in_canner => "--holds doesn't say how many {kind.size} jars the canner holds"
-    :needs_canner(methods) => {
-      labels = methods.map(method => method.label).join(" or ")
-      "these jars need a {labels} canner that holds {kind.size} jars"
-    }
+    :needs_canner(methods) => explain_need(methods, kind)
+    :unsuited_pick(name, methods) => "{explain_need(methods, kind)}, and {name} isn't one"
   }
+}
+
+fn explain_need(methods: [Method], kind: Kind) -> Text {
+  labels = methods.map(method => method.label).join(" or ")
+  "these jars need a {labels} canner that holds {kind.size} jars"
 }
 
 fn explain_gap(gap: Gap, kind: Kind) -> Text {

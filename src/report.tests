@@ -126,3 +126,8 @@ test "jars that no canner suits are told what canner they need" {
   expect explain(:needs_canner([:water_bath, :steam, :dial_gauge]), figs.kind)
     == "these jars need a water-bath or steam or dial-gauge canner that holds pint jars"
 }
+
+test "jars whose picked canner doesn't suit them are told which one that is" {
+  expect explain(:unsuited_pick("tall cooker", [:water_bath, :steam]), figs.kind)
+    == "these jars need a water-bath or steam canner that holds pint jars, and tall cooker isn't one"
+}
