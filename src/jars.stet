@@ -12,3 +12,10 @@ pub data Jars { kind: Kind, count: Count }
 pub spec fn count_of(kind: Kind, list: [Jars]) -> Int {
   list.sum(jars => if jars.kind == kind { jars.count } else { 0 })
 }
+
+// Some jars that are yet to be planned. `pick` is the position of the canner that their lines name.
+pub data Batch { kind: Kind, count: Count, pick: Size? = none }
+
+pub spec fn count_batched(kind: Kind, batches: [Batch]) -> Int {
+  batches.sum(batch => if batch.kind == kind { batch.count } else { 0 })
+}

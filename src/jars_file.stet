@@ -1,5 +1,5 @@
 // Reads the list of jars.
-import ./jars { Count, Jars, Kind, count_of }
+import ./jars { Batch, Count, Kind, count_batched }
 import ./sheet { Line, is_printable }
 
 const columns: [Str] = ["fruit", "pack", "size", "count"]
@@ -32,13 +32,13 @@ spec fn is_sound(line: Line) -> Bool {
 }
 
 // Lines for the same kind of jar are added together.
-pub fn read(text: Str) -> List<Jars> {
+pub fn read(text: Str) -> List<Batch> {
   // A broken file never passes for one with no jars.
   claim if sheet.read(text, columns) fails _ { fails }
 
   // There are as many jars of each kind as the file's lines give.
   claim if succeeds and sheet.read(text, columns) returns lines {
-    every kind: Kind { count_of(kind, result) == count_listed(kind, lines) }
+    every kind: Kind { count_batched(kind, result) == count_listed(kind, lines) }
   }
 
   // Each of their names is safe to print.
@@ -93,7 +93,7 @@ pub fn read(text: Str) -> List<Jars> {
     counts[kind] = count + (counts.get(kind) else 0)
   }
 
-  counts.map((kind, count) => Jars { kind, count })
+  counts.map((kind, count) => Batch { kind, count })
 }
 
 pub fn read_kind(line: Line) -> Kind {

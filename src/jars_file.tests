@@ -1,7 +1,7 @@
 const header = "fruit,pack,size,count\n"
 
-fn pints(count: Count, fruit: Str, pack: Str) -> Jars {
-  Jars { kind: Kind { fruit, pack, size: "pint" }, count }
+fn pints(count: Count, fruit: Str, pack: Str) -> Batch {
+  Batch { kind: Kind { fruit, pack, size: "pint" }, count }
 }
 
 fn mistake(text: Str) -> Text {

@@ -63,7 +63,7 @@ pub spec fn is_first_to_suit(
 }
 
 // The canner suits the jar, and is the one that was picked or, with no pick, the first that does.
-spec fn is_meant_for(
+pub spec fn is_meant_for(
   canners: [NamedCanner],
   at: Int,
   rows: [Row],

@@ -1,8 +1,8 @@
 // Turns the day's jars into loads and refusals.
 import ./altitude { Altitude }
 import ./canner { fits }
-import ./jars { Jars, Kind, count_of }
-import ./kitchen { Destination, Kitchen, Reason, is_first_to_suit }
+import ./jars { Batch, Count, Jars, Kind, count_batched, count_of }
+import ./kitchen { Choice, Destination, Kitchen, Reason, is_meant_for }
 import ./packing
 import ./tables { Row, Settings, is_tested }
 
@@ -13,6 +13,7 @@ pub data Refusal { jars: Jars, reason: Reason }
 
 pub data Plan { kitchen: Kitchen, loads: List<Load>, refusals: List<Refusal> }
 
+type Tally = Map<(Kind, Choice), Count>
 type Groups = Map<Destination, List<Jars>>
 
 spec fn count_grouped(kind: Kind, groups: Groups) -> Int {
@@ -29,7 +30,7 @@ spec fn count_refused(kind: Kind, refusals: [Refusal]) -> Int {
 
 // A canner's loads with the same settings come together, in the order in which the harvest first
 // needs them.
-pub fn plan(harvest: [Jars], rows: [Row], altitude: Altitude, kitchen: Kitchen) -> Plan {
+pub fn plan(harvest: [Batch], rows: [Row], altitude: Altitude, kitchen: Kitchen) -> Plan {
   claim identical(result.kitchen, kitchen)
 
   // Each jar's load has exactly the settings that the tables give for that jar.
@@ -60,11 +61,15 @@ pub fn plan(harvest: [Jars], rows: [Row], altitude: Altitude, kitchen: Kitchen) 
     }
   }
 
-  // A jar is only ever loaded in the first canner that suits it.
+  // A jar is only ever loaded in the canner that was picked for it, or else the first that suits
+  // it.
   claim if kitchen is :named(canners) {
     every load in result.loads {
       every jars in load.contents {
-        is_first_to_suit(canners, load.canner, rows, jars.kind, altitude)
+        any batch in harvest {
+          batch.kind == jars.kind
+            and is_meant_for(canners, load.canner, rows, batch.kind, altitude, batch.pick)
+        }
       }
     }
   }
@@ -74,33 +79,40 @@ pub fn plan(harvest: [Jars], rows: [Row], altitude: Altitude, kitchen: Kitchen) 
 
   // No jar is refused without cause, and the reason that's given is true.
   claim every refusal in result.refusals {
-    kitchen.has_cause(refusal.reason, rows, refusal.jars.kind, altitude, none)
+    any batch in harvest {
+      batch.kind == refusal.jars.kind
+        and kitchen.has_cause(refusal.reason, rows, batch.kind, altitude, batch.pick)
+    }
   }
 
   // No jar is lost, invented or counted twice.
   claim every kind: Kind {
     count_loaded(kind, result.loads) + count_refused(kind, result.refusals)
-      == count_of(kind, harvest)
+      == count_batched(kind, harvest)
   }
 
   var groups = Groups(), refusals = List<Refusal>()
-  for at, jars in harvest {
-    invariant every to, group in groups {
-      group.size > 0
-        and every member in group { kitchen.sends(to, rows, member.kind, altitude, none) }
-    }
-
-    invariant every kind: Kind {
-      count_grouped(kind, groups) + count_refused(kind, refusals) == count_of(kind, harvest[..at])
-    }
-
-    match kitchen.choose(rows, jars.kind, altitude) {
+  for (kind, choice), count in tally(harvest, rows, altitude, kitchen) {
+    jars = Jars { kind, count }
+    match choice {
       :refused(reason) => refusals.push(Refusal { jars, reason })
       :loaded(to) => groups.get_or_insert(to, []).push(jars)
     }
   }
 
   Plan { kitchen, loads: make_loads(kitchen, groups), refusals }
+}
+
+// Batches of one kind are added together if they end up in the same canner, or are refused for the
+// same reason.
+fn tally(harvest: [Batch], rows: [Row], altitude: Altitude, kitchen: Kitchen) -> Tally {
+  var counts = Tally()
+  for batch in harvest {
+    key = (batch.kind, kitchen.choose(rows, batch.kind, altitude, batch.pick))
+    counts[key] = batch.count + (counts.get(key) else 0)
+  }
+
+  counts
 }
 
 fn make_loads(kitchen: Kitchen, groups: Groups) -> List<Load> {

@@ -50,7 +50,7 @@ fn planned(harvest: [(Few, Sort)], processes: [Process], level: Level, method: M
   pot.add_size("pint", 4)
   pot.add_size("quart", 3)
   plan(
-    harvest.map(((count, sort)) => Jars { kind: sort.kind(), count }),
+    harvest.map(((count, sort)) => Batch { kind: sort.kind(), count }),
     processes.map(process => process.row()),
     feet(level),
     :single(pot, method),
@@ -85,7 +85,7 @@ fn named(name: Str, size: JarSize, count: Few) -> NamedCanner {
 
 test "loads come canner by canner, and two canners never share one" {
   rows = [berries, plums].map(sort => Process { sort, top: 0, added_minutes: 0, psi: 0 }.row())
-  harvest = [Jars { kind: berries.kind(), count: 5 }, Jars { kind: plums.kind(), count: 4 }]
+  harvest = [Batch { kind: berries.kind(), count: 5 }, Batch { kind: plums.kind(), count: 4 }]
   canners: List<NamedCanner> = [
     named("idle", :gallon, 1),
     named("tall", :quart, 3),
@@ -94,6 +94,29 @@ test "loads come canner by canner, and two canners never share one" {
   loads = plan(harvest, rows, feet(0), :named(canners)).loads
   expect loads.map(load => (load.canner, load.contents.map(jars => jars.count)))
     == [(1, [3]), (1, [1]), (2, [4]), (2, [1])]
+}
+
+fn in_three_pots(harvest: [(Few, Sort, Size?)]) -> Plan {
+  plan(
+    harvest.map(((count, sort, pick)) => Batch { kind: sort.kind(), count, pick }),
+    [berries, plums].map(sort => Process { sort, top: 0, added_minutes: 0, psi: 0 }.row()),
+    feet(0),
+    :named([named("wide", :pint, 4), named("deep", :pint, 9), named("tall", :quart, 3)]),
+  )
+}
+
+test "jars of one kind are added together in each canner, whether or not it was picked" {
+  day = in_three_pots([(5, berries, 1), (1, berries, none), (2, berries, 0), (3, berries, 1)])
+  expect day.loads.map(load => (load.canner, load.contents.map(jars => jars.count)))
+    == [(0, [3]), (1, [8])]
+}
+
+test "jars of one kind that are refused for the same reason are added together" {
+  unknown = Sort { ..berries, pack: :raw }
+  day = in_three_pots([(1, plums, 1), (2, unknown, 2), (3, plums, none), (4, unknown, none)])
+  expect day.loads.map(load => (load.canner, load.contents[0].count)) == [(2, 3)]
+  expect day.refusals.map(refusal => (refusal.jars.count, refusal.reason))
+    == [(1, :unsuited_pick("deep", [:water_bath])), (6, :not_in_tables(:pack))]
 }
 
 test "each jar goes where a plain reading of the tables sends it" (
