@@ -3,6 +3,7 @@ import ./jars { Batch, Count, Kind, count_batched }
 import ./sheet { Line, is_printable }
 
 const columns: [Str] = ["fruit", "pack", "size", "count"]
+const optional: [Str] = ["canner"]
 const max_jars = 1_000_000
 
 pub spec fn is_about(line: Line, kind: Kind) -> Bool {
@@ -19,25 +20,28 @@ spec fn count_listed(kind: Kind, lines: [Line]) -> Int {
   lines.sum(line => if is_about(line, kind) { line.number_in("count") else 0 } else { 0 })
 }
 
-spec fn count_tallied(kind: Kind, counts: Map<Kind, Count>) -> Int {
-  counts.entry_list().sum(entry => if entry.key == kind { entry.value } else { 0 })
+spec fn count_tallied(kind: Kind, counts: Map<(Kind, Size?), Count>) -> Int {
+  counts.entry_list().sum(entry => if entry.key.0 == kind { entry.value } else { 0 })
 }
 
-spec fn is_sound(line: Line) -> Bool {
+spec fn is_sound(line: Line, canners: [Text]) -> Bool {
   line.name_in("fruit") is not none
     and line.name_in("pack") is not none
     and line.name_in("size") is not none
     and line.number_in("count") is some(count)
     and count >= 1
+    and (line.cell("canner") is none
+      or (line.name_in("canner") is some(name) and canners.has(name)))
 }
 
-// Lines for the same kind of jar are added together.
-pub fn read(text: Str) -> List<Batch> {
+// Lines for the same kind of jar and the same canner are added together. `canners` has the names
+// from the canners file, in order, and is empty if there's no such file.
+pub fn read(text: Str, canners: [Text] = []) -> List<Batch> {
   // A broken file never passes for one with no jars.
-  claim if sheet.read(text, columns) fails _ { fails }
+  claim if sheet.read(text, columns, optional) fails _ { fails }
 
   // There are as many jars of each kind as the file's lines give.
-  claim if succeeds and sheet.read(text, columns) returns lines {
+  claim if succeeds and sheet.read(text, columns, optional) returns lines {
     every kind: Kind { count_batched(kind, result) == count_listed(kind, lines) }
   }
 
@@ -51,7 +55,7 @@ pub fn read(text: Str) -> List<Batch> {
   }
 
   // The harm: no line's jars go missing, whatever is in its other cells.
-  claim if succeeds and sheet.read(text, columns) returns lines {
+  claim if succeeds and sheet.read(text, columns, optional) returns lines {
     (every line in lines { line.number_in("count") is some(count) and count >= 1 })
       and result.sum(jars => jars.count) == lines.sum(line => line.number_in("count") else 0)
   }
@@ -59,12 +63,16 @@ pub fn read(text: Str) -> List<Batch> {
   claim if succeeds { result.sum(jars => jars.count) <= 1_000_000 }
 
   // If no line has a mistake of its own, the file is accepted exactly if it's within the limit.
-  claim if sheet.read(text, columns) returns lines and (every line in lines { is_sound(line) }) {
+  claim if sheet.read(text, columns, optional) returns lines
+      and (every line in lines { is_sound(line, canners) }) {
     succeeds == (lines.sum(line => line.number_in("count") else 0) <= 1_000_000)
   }
 
-  lines = sheet.read(text, columns)
-  var counts = Map<Kind, Count>(), total = 0
+  lines = sheet.read(text, columns, optional)
+  var positions = Map<Text, Size>()
+  for at, name in canners { positions[name] = at }
+
+  var counts = Map<(Kind, Size?), Count>(), total = 0
   for at, line in lines {
     invariant every kind: Kind {
       count_tallied(kind, counts) == count_listed(kind, lines[..at])
@@ -76,10 +84,11 @@ pub fn read(text: Str) -> List<Batch> {
 
     kind = read_kind(line)
     count = read_count(line)
+    pick = read_pick(line, positions)
 
     if count > max_jars - total {
       // Sound lines after this one can only add to the total.
-      prove if (every other in lines { is_sound(other) }) {
+      prove if (every other in lines { is_sound(other, canners) }) {
         lines.sum(other => other.number_in("count") else 0) >= total + count
       } by {
         prove every later in lines[at + 1..] { (later.number_in("count") else 0) >= 0 }
@@ -90,10 +99,22 @@ pub fn read(text: Str) -> List<Batch> {
     }
 
     total += count
-    counts[kind] = count + (counts.get(kind) else 0)
+    key = (kind, pick)
+    counts[key] = count + (counts.get(key) else 0)
   }
 
-  counts.map((kind, count) => Batch { kind, count })
+  counts.map(((kind, pick), count) => Batch { kind, count, pick })
+}
+
+fn read_pick(line: Line, positions: Map<Text, Size>) -> Size? {
+  if not line.has("canner") { return none }
+  name = line.name("canner")
+  if positions.is_empty() {
+    fail line.mistake("\"{name}\" can't be picked without --canners")
+  }
+
+  at = positions.get(name) else fail line.mistake("\"{name}\" isn't in the canners file")
+  at
 }
 
 pub fn read_kind(line: Line) -> Kind {

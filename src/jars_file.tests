@@ -4,8 +4,8 @@ fn pints(count: Count, fruit: Str, pack: Str) -> Batch {
   Batch { kind: Kind { fruit, pack, size: "pint" }, count }
 }
 
-fn mistake(text: Str) -> Text {
-  _ = read(text) catch e { return "{e.line}: {e.message}" }
+fn mistake(text: Str, canners: [Text] = []) -> Text {
+  _ = read(text, canners) catch e { return "{e.line}: {e.message}" }
   "no mistake"
 }
 
@@ -120,4 +120,39 @@ test "mistakes in a row" {
     == "2: fruit must be a name on one line, not \"a\u{2028}b\""
   expect mistake("fruit,pack,size,count,\nfigs,raw,pint,1,5")
     == "2: \"5\" is in a column that has no name"
+}
+
+const with_canner = "fruit,pack,size,count,canner\n"
+const pots: List<Text> = ["tall cooker", "big pot"]
+
+test "lines are added together only if they name the same canner, or none" {
+  text = with_canner
+    + "figs,raw,pint,1,Big\u{a0} Po\u{ad}t\nfigs,raw,pint,2, \nfigs,raw,pint,4,tall cooker\n"
+    + "figs,raw,pint,8,big pot\nfigs,raw,pint,16,\n"
+  expect read(text, pots).map(batch => (batch.count, batch.pick))
+    == [(9, some(1)), (18, none), (4, some(0))]
+}
+
+test "the first line that names an unknown canner is the mistake" {
+  text = with_canner + "figs,raw,pint,1,big pot\n\nfigs,raw,pint,1,Big\nfigs,raw,pint,0,kettle\n"
+  expect mistake(text, pots) == "4: \"big\" isn't in the canners file"
+  expect mistake(text) == "2: \"big pot\" can't be picked without --canners"
+}
+
+test "a canner's cell that has no name in it doesn't pass for a blank one" {
+  cell = each("\u{ad}", "big\tpot")
+  text = with_canner + "figs,raw,pint,1,{cell}"
+  expect mistake(text, pots) == "2: canner must be a name on one line, not \"{cell}\""
+  expect mistake(text) == mistake(text, pots)
+}
+
+test "a line with only a canner is a mistake, and isn't passed over" {
+  expect mistake(with_canner + ",,,,big pot", pots) == "2: fruit is blank"
+}
+
+test "the limit is on the jars of all canners together" {
+  text = with_canner + "figs,raw,pint,999999,big pot\nfigs,raw,pint,1,\n"
+  expect read(text, pots).size == 2
+  expect mistake(text + "figs,raw,pint,1,tall cooker", pots)
+    == "4: a file can't list more than 1,000,000 jars in all"
 }

@@ -34,6 +34,13 @@ pub fn Kitchen.canner(self, at: Size) -> read Canner? {
   }
 }
 
+pub fn Kitchen.names(self) -> List<Text> {
+  match self {
+    :single(_, _) => []
+    :named(canners) => canners.map(named => named.name)
+  }
+}
+
 // Which of the tables' rows count for one canner.
 pub spec fn Kitchen.conditions(self, at: Int, altitude: Altitude) -> Conditions {
   match self {

@@ -19,7 +19,7 @@ import ./tables { Method, Row }
 
 // Groups jars of fruit into canner loads, and refuses any that your tested tables don't cover.
 data Options {
-  jars: cli.File,              // a CSV file with the columns fruit, pack, size and count
+  jars: cli.File,              // a CSV file: fruit, pack, size, count and an optional canner column
   tables: List<cli.File>,      // a CSV file of tested processes (one or more)
   altitudes: List<Altitude>,   // where you are, such as 1200ft or 365m (required; the last counts)
   holds: List<(Text, Count)>,  // how many jars of a size fill the canner (one for each size)
@@ -88,12 +88,12 @@ fn make_plan(options: Options) -> planner.Plan {
   }
 
   // What's parsed is all of the text that was just read.
-  claim before jars_file.read(text) { last io.read_text returned whole and whole == text }
+  claim before jars_file.read(text, _) { last io.read_text returned whole and whole == text }
   claim before canners_file.read(text) { last io.read_text returned whole and whole == text }
   claim before table_file.read(text, _) { last io.read_text returned whole and whole == text }
 
   // The jars and the canners come from the files named for them, and no table's file goes unread.
-  claim before jars_file.read(_) {
+  claim before jars_file.read(_, _) {
     last io.read_text(path) returned _ and path == options.jars.path()
   }
 
@@ -139,7 +139,7 @@ fn make_plan(options: Options) -> planner.Plan {
     Kitchen.single(read_canner(options.holds), options.methods.last())
   }
 
-  harvest = read_file(options.jars, text => jars_file.read(text))
+  harvest = read_file(options.jars, text => jars_file.read(text, kitchen.names()))
   var rows = List<Row>()
   for file in options.tables {
     name = printf.replace_control_chars(file.text())
