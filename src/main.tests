@@ -1017,6 +1017,7 @@ type Pot = red | green | blue
 data PotLine { pot: Pot, size: JarSize, count: Few }
 type PotLines = List<PotLine> where 1 <= it.size <= 8
 data OwnPot { pot: Pot, method: Text, holds: Map<JarSize, Few> }
+data JarLine { sort: Sort, count: Few, named: Pot? }
 type Routing = to(Pot) | refused(Text)
 
 fn write_canners(lines: [PotLine], ways: [Way; 3]) -> List<OwnPot> {
@@ -1033,7 +1034,16 @@ fn write_canners(lines: [PotLine], ways: [Way; 3]) -> List<OwnPot> {
   canners.values()
 }
 
-fn route(sort: Sort, rows: [(Process, Text)], feet: Int, canners: [OwnPot]) -> Routing {
+fn write_jar_lines(harvest: [JarLine]) {
+  lines = harvest.map(line => {
+    "{line.named?.name else ""},{line.count},{line.sort.size},{line.sort.pack},{line.sort.fruit}\n"
+  })
+
+  write_file("jars", "canner,count,size,pack,fruit\n" + lines.join(""))
+}
+
+fn route(line: JarLine, rows: [(Process, Text)], feet: Int, canners: [OwnPot]) -> Routing {
+  sort = line.sort
   covering = rows.filter(((row, _)) => row.sort == sort and row.bottom <= feet <= row.bottom + 1)
   if covering.is_empty() {
     :refused(reason) = outcome_for(sort, rows, feet, none) else panic("no row covers it")
@@ -1041,6 +1051,7 @@ fn route(sort: Sort, rows: [(Process, Text)], feet: Int, canners: [OwnPot]) -> R
   }
 
   for owned in canners {
+    if line.named is some(pot) and pot != owned.pot { continue }
     own = covering.filter(((row, _)) => row.way.method == owned.method)
     if own.is_empty() or not owned.holds.has(sort.size) { continue }
     (_, other) =
@@ -1050,7 +1061,8 @@ fn route(sort: Sort, rows: [(Process, Text)], feet: Int, canners: [OwnPot]) -> R
 
   methods =
     ["water-bath", "dial-gauge"].filter(name => covering.any(((row, _)) => row.way.method == name))
-  :refused("these jars need a {methods.join(" or ")} canner that holds {sort.size} jars")
+  need = "these jars need a {methods.join(" or ")} canner that holds {sort.size} jars"
+  :refused(if line.named is some(pot) { "{need}, and {pot} isn't one" } else { need })
 }
 
 // Each load's text, from its settings on.
@@ -1069,14 +1081,16 @@ fn minutes_of(load: Str) -> Int {
 }
 
 fn plan_by_hand(
-  harvest: [(Sort, Few)],
+  harvest: [JarLine],
   rows: [(Process, Text)],
   feet: Int,
   canners: [OwnPot],
 ) -> CommandResult {
   var totals = "", loads = "", load_count = 0, loaded = 0
   for owned in canners {
-    share = harvest.filter(((sort, _)) => route(sort, rows, feet, canners) == :to(owned.pot))
+    share = harvest
+      .filter(line => route(line, rows, feet, canners) == :to(owned.pot))
+      .map(line => (line.sort, line.count))
     if share.is_empty() { continue }
     own = loads_alone(owned, share, feet)
     count = share.sum(line => line.1)
@@ -1090,8 +1104,9 @@ fn plan_by_hand(
   }
 
   var refusals = Map<Text, Int>()
-  for (sort, count) in harvest {
-    if route(sort, rows, feet, canners) is :refused(reason) {
+  for line in harvest {
+    if route(line, rows, feet, canners) is :refused(reason) {
+      JarLine { sort, count, .. } = line
       refusals.get_or_insert("{sort.size}, {sort.fruit}, {sort.pack} pack: {reason}", 0) += count
     }
   }
@@ -1130,8 +1145,53 @@ test "a plan across canners is what splitting the jars by hand gives" (
 
   with_tool(() => {
     rows = write_tables(processes + added)
-    expected = plan_by_hand(harvest, rows, feet, write_canners(lines, ways))
+    unnamed = harvest.map(((sort, count)) => JarLine { sort, count, named: none })
+    expected = plan_by_hand(unnamed, rows, feet, write_canners(lines, ways))
     write_jars(harvest)
+    expect run_command("jars --table a --table b --altitude {feet}ft --canners canners") == expected
+  })
+}
+
+// So few kinds of jar that one is often on several lines.
+data PickedLine { fruit: Fruit, is_quart: Bool, count: Few, pick: Level? }
+type PickedLines = List<PickedLine> where it.size <= 10
+type FewProcesses = List<Process> where it.size <= 4
+
+fn PickedLine.sort(self) -> Sort {
+  Sort { fruit: @fruit, pack: :hot, size: if @is_quart { :quart } else { :pint } }
+}
+
+test "a plan with picked canners is what splitting the jars by hand gives" (
+  picked: PickedLines,
+  processes: FewProcesses,
+  feet: Level,
+  lines: PotLines,
+  ways: [Way; 3],
+) with scenarios {
+  // Both methods cover the jars, apart from plums under pressure, so most have a choice of canner.
+  added = picked.flat_map(line => {
+    covered: List<Way> = if line.fruit == :figs { [:boil, :low] } else { [:boil] }
+    covered.map(way => Process {
+      sort: line.sort(),
+      way,
+      is_longer: false,
+      added: 0,
+      bottom: feet,
+      is_in_a: false,
+    })
+  })
+
+  with_tool(() => {
+    rows = write_tables(processes + added)
+    canners = write_canners(lines, ways)
+    harvest = picked.map(line => JarLine {
+      sort: line.sort(),
+      count: line.count,
+      named: line.pick.map(at => canners[at % canners.size].pot),
+    })
+
+    expected = plan_by_hand(harvest, rows, feet, canners)
+    write_jar_lines(harvest)
     expect run_command("jars --table a --table b --altitude {feet}ft --canners canners") == expected
   })
 }
