@@ -24,14 +24,52 @@ spec fn count_tallied(kind: Kind, counts: Map<(Kind, Size?), Count>) -> Int {
   counts.entry_list().sum(entry => if entry.key.0 == kind { entry.value } else { 0 })
 }
 
+// These three count the jars of one kind that are for the canner with this name, or for none.
+spec fn count_listed_for(kind: Kind, name: Text?, lines: [Line]) -> Int {
+  lines.sum(line => if is_about(line, kind) and line.name_in("canner") == name {
+    line.number_in("count") else 0
+  } else {
+    0
+  })
+}
+
+spec fn count_tallied_for(
+  kind: Kind,
+  name: Text?,
+  counts: Map<(Kind, Size?), Count>,
+  canners: [Text],
+) -> Int {
+  counts.entry_list()
+    .sum(entry => if entry.key.0 == kind and is_pick_of(name, entry.key.1, canners) {
+      entry.value
+    } else {
+      0
+    })
+}
+
+spec fn count_batched_for(kind: Kind, name: Text?, batches: [Batch], canners: [Text]) -> Int {
+  batches.sum(batch => if batch.kind == kind and is_pick_of(name, batch.pick, canners) {
+    batch.count
+  } else {
+    0
+  })
+}
+
+spec fn is_pick_of(name: Text?, pick: Size?, canners: [Text]) -> Bool {
+  if pick is some(at) { at < canners.size and name == canners[at] } else { name is none }
+}
+
+spec fn has_known_canner(line: Line, canners: [Text]) -> Bool {
+  line.cell("canner") is none or (line.name_in("canner") is some(name) and canners.has(name))
+}
+
 spec fn is_sound(line: Line, canners: [Text]) -> Bool {
   line.name_in("fruit") is not none
     and line.name_in("pack") is not none
     and line.name_in("size") is not none
     and line.number_in("count") is some(count)
     and count >= 1
-    and (line.cell("canner") is none
-      or (line.name_in("canner") is some(name) and canners.has(name)))
+    and has_known_canner(line, canners)
 }
 
 // Lines for the same kind of jar and the same canner are added together. `canners` has the names
@@ -43,6 +81,20 @@ pub fn read(text: Str, canners: [Text] = []) -> List<Batch> {
   // There are as many jars of each kind as the file's lines give.
   claim if succeeds and sheet.read(text, columns, optional) returns lines {
     every kind: Kind { count_batched(kind, result) == count_listed(kind, lines) }
+  }
+
+  // Each line's jars are for the canner that it names, or for none if that cell is blank.
+  claim if succeeds and sheet.read(text, columns, optional) returns lines {
+    every kind: Kind {
+      every name: Text? {
+        count_batched_for(kind, name, result, canners) == count_listed_for(kind, name, lines)
+      }
+    }
+  }
+
+  // The harm: a misspelled canner is never taken for a blank cell, or passed over.
+  claim if succeeds and sheet.read(text, columns, optional) returns lines {
+    every line in lines { has_known_canner(line, canners) }
   }
 
   // Each of their names is safe to print.
@@ -70,7 +122,12 @@ pub fn read(text: Str, canners: [Text] = []) -> List<Batch> {
 
   lines = sheet.read(text, columns, optional)
   var positions = Map<Text, Size>()
-  for at, name in canners { positions[name] = at }
+  for at, name in canners {
+    invariant every known, position in positions { canners.get(position) == known }
+    invariant every done in canners[..at] { positions.has(done) }
+
+    positions[name] = at
+  }
 
   var counts = Map<(Kind, Size?), Count>(), total = 0
   for at, line in lines {
@@ -78,6 +135,13 @@ pub fn read(text: Str, canners: [Text] = []) -> List<Batch> {
       count_tallied(kind, counts) == count_listed(kind, lines[..at])
     }
 
+    invariant every kind: Kind {
+      every name: Text? {
+        count_tallied_for(kind, name, counts, canners) == count_listed_for(kind, name, lines[..at])
+      }
+    }
+
+    invariant every done in lines[..at] { has_known_canner(done, canners) }
     invariant counts.values().sum() == lines[..at].sum(done => done.number_in("count") else 0)
     invariant total == counts.values().sum() and total <= max_jars
     invariant every done in lines[..at] { done.number_in("count") is some(count) and count >= 1 }

@@ -145,6 +145,21 @@ pub spec fn Kitchen.sends(
   }
 }
 
+// The canner is the one for this jar, and its rows agree about it.
+pub spec fn Kitchen.takes(
+  self,
+  at: Int,
+  rows: [Row],
+  kind: Kind,
+  altitude: Altitude,
+  pick: Size?,
+) -> Bool {
+  not needs_a_guess(rows, kind, @conditions(at, altitude)) and match self {
+    :single(canner, _) => at == 0 and canner.holds.has(kind.size)
+    :named(canners) => is_meant_for(canners, at, rows, kind, altitude, pick)
+  }
+}
+
 pub fn Kitchen.choose(
   self,
   rows: [Row],
@@ -154,6 +169,9 @@ pub fn Kitchen.choose(
 ) -> Choice {
   claim if result is :loaded(to) { @sends(to, rows, kind, altitude, pick) }
   claim if result is :refused(reason) { @has_cause(reason, rows, kind, altitude, pick) }
+  claim every at: Int {
+    @takes(at, rows, kind, altitude, pick) == (result is :loaded(to) and to.canner == at)
+  }
 
   match self {
     :single(canner, method) => match tables.look_up(rows, kind, Conditions { altitude, method }) {
@@ -173,6 +191,10 @@ fn choose_among(
   pick: Size?,
 ) -> Choice {
   methods = tables.covering_methods(rows, kind, altitude)
+  prove every method: Method {
+    methods.has(method) == is_covered_by(method, rows, kind, altitude)
+  }
+
   if methods.is_empty() {
     return :refused(:not_in_tables(tables.first_missing(rows, kind, Conditions { altitude })))
   }
@@ -184,6 +206,9 @@ fn choose_among(
   at = pick
     else canners.find_where(named => named.can_take(methods, kind.size))
     else return :refused(:needs_canner(methods))
+
+  // A row of this method covers the jar, so the only gap that's left is a disagreement.
+  prove is_meant_for(canners, at, rows, kind, altitude, pick)
 
   // Rows that disagree need mending, so the jars don't move on to a later canner.
   match tables.look_up(rows, kind, Conditions { altitude, method: canners[at].method }) {

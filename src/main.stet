@@ -119,6 +119,14 @@ fn make_plan(options: Options) -> planner.Plan {
       }
   }
 
+  // The jars file's names are looked up among the canners that the plan is for, in the same order.
+  claim before planner.plan(_, _, _, kitchen) {
+    last jars_file.read(_, names) returned _ and match kitchen {
+      :single(_, _) => names.size == 0
+      :named(canners) => names == canners.map(named => named.name)
+    }
+  }
+
   // The harm: the plan is held in memory, so the planner never gets more than a day's jars.
   claim before planner.plan(harvest, _, _, _) { harvest.sum(jars => jars.count) <= 1_000_000 }
 

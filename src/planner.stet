@@ -16,6 +16,10 @@ pub data Plan { kitchen: Kitchen, loads: List<Load>, refusals: List<Refusal> }
 type Tally = Map<(Kind, Choice), Count>
 type Groups = Map<Destination, List<Jars>>
 
+spec fn count_tallied(kind: Kind, entries: [MapEntry<(Kind, Choice), Count>]) -> Int {
+  entries.sum(entry => if entry.key.0 == kind { entry.value } else { 0 })
+}
+
 spec fn count_grouped(kind: Kind, groups: Groups) -> Int {
   groups.values().sum(group => count_of(kind, group))
 }
@@ -26,6 +30,51 @@ spec fn count_loaded(kind: Kind, loads: [Load]) -> Int {
 
 spec fn count_refused(kind: Kind, refusals: [Refusal]) -> Int {
   refusals.sum(refusal => if refusal.jars.kind == kind { refusal.jars.count } else { 0 })
+}
+
+// These count the jars of one kind for one canner, from the harvest to the loads.
+spec fn count_due_in(
+  canner: Int,
+  kind: Kind,
+  harvest: [Batch],
+  rows: [Row],
+  altitude: Altitude,
+  kitchen: Kitchen,
+) -> Int {
+  harvest.sum(
+    batch => if batch.kind == kind
+        and kitchen.takes(canner, rows, batch.kind, altitude, batch.pick) {
+      batch.count
+    } else {
+      0
+    }
+  )
+}
+
+spec fn count_tallied_in(
+  canner: Int,
+  kind: Kind,
+  entries: [MapEntry<(Kind, Choice), Count>],
+) -> Int {
+  entries.sum(
+    entry => if entry.key.0 == kind and entry.key.1 is :loaded(to) and to.canner == canner {
+      entry.value
+    } else {
+      0
+    }
+  )
+}
+
+spec fn count_grouped_in(
+  canner: Int,
+  kind: Kind,
+  entries: [MapEntry<Destination, List<Jars>>],
+) -> Int {
+  entries.sum(entry => if entry.key.canner == canner { count_of(kind, entry.value) } else { 0 })
+}
+
+spec fn count_loaded_in(canner: Int, kind: Kind, loads: [Load]) -> Int {
+  loads.sum(load => if load.canner == canner { count_of(kind, load.contents) } else { 0 })
 }
 
 // A canner's loads with the same settings come together, in the order in which the harvest first
@@ -74,6 +123,29 @@ pub fn plan(harvest: [Batch], rows: [Row], altitude: Altitude, kitchen: Kitchen)
     }
   }
 
+  // Jars of one kind look alike in a load, so they're counted too: each canner gets exactly those
+  // that are due there. Where a batch is due doesn't depend on the other batches.
+  claim every canner: Int {
+    every kind: Kind {
+      count_loaded_in(canner, kind, result.loads)
+        == count_due_in(canner, kind, harvest, rows, altitude, kitchen)
+    }
+  }
+
+  // The harm: whatever the tables say, a canner gets no jars that were picked for another.
+  claim if kitchen is :named(_) {
+    every canner: Int {
+      every kind: Kind {
+        count_loaded_in(canner, kind, result.loads)
+          <= harvest.sum(batch => if batch.kind == kind and (batch.pick else canner) == canner {
+            batch.count
+          } else {
+            0
+          })
+      }
+    }
+  }
+
   // Loads come canner by canner, which the report's totals rely on.
   claim is_by_canner(result.loads)
 
@@ -92,9 +164,32 @@ pub fn plan(harvest: [Batch], rows: [Row], altitude: Altitude, kitchen: Kitchen)
   }
 
   var groups = Groups(), refusals = List<Refusal>()
-  for (kind, choice), count in tally(harvest, rows, altitude, kitchen) {
-    jars = Jars { kind, count }
-    match choice {
+  entries = tally(harvest, rows, altitude, kitchen).entry_list()
+  for at, entry in entries {
+    invariant every to, group in groups {
+      group.size > 0 and every member in group {
+        is_chosen(member.kind, :loaded(to), harvest, rows, altitude, kitchen)
+      }
+    }
+
+    invariant every refusal in refusals {
+      is_chosen(refusal.jars.kind, :refused(refusal.reason), harvest, rows, altitude, kitchen)
+    }
+
+    invariant every kind: Kind {
+      count_grouped(kind, groups) + count_refused(kind, refusals)
+        == count_tallied(kind, entries[..at])
+    }
+
+    invariant every canner: Int {
+      every kind: Kind {
+        count_grouped_in(canner, kind, groups.entry_list())
+          == count_tallied_in(canner, kind, entries[..at])
+      }
+    }
+
+    jars = Jars { kind: entry.key.0, count: entry.value }
+    match entry.key.1 {
       :refused(reason) => refusals.push(Refusal { jars, reason })
       :loaded(to) => groups.get_or_insert(to, []).push(jars)
     }
@@ -106,8 +201,32 @@ pub fn plan(harvest: [Batch], rows: [Row], altitude: Altitude, kitchen: Kitchen)
 // Batches of one kind are added together if they end up in the same canner, or are refused for the
 // same reason.
 fn tally(harvest: [Batch], rows: [Row], altitude: Altitude, kitchen: Kitchen) -> Tally {
+  claim every key, _ in result { is_chosen(key.0, key.1, harvest, rows, altitude, kitchen) }
+  claim every kind: Kind {
+    count_tallied(kind, result.entry_list()) == count_batched(kind, harvest)
+  }
+
+  claim every canner: Int {
+    every kind: Kind {
+      count_tallied_in(canner, kind, result.entry_list())
+        == count_due_in(canner, kind, harvest, rows, altitude, kitchen)
+    }
+  }
+
   var counts = Tally()
-  for batch in harvest {
+  for at, batch in harvest {
+    invariant every key, _ in counts { is_chosen(key.0, key.1, harvest, rows, altitude, kitchen) }
+    invariant every kind: Kind {
+      count_tallied(kind, counts.entry_list()) == count_batched(kind, harvest[..at])
+    }
+
+    invariant every canner: Int {
+      every kind: Kind {
+        count_tallied_in(canner, kind, counts.entry_list())
+          == count_due_in(canner, kind, harvest[..at], rows, altitude, kitchen)
+      }
+    }
+
     key = (batch.kind, kitchen.choose(rows, batch.kind, altitude, batch.pick))
     counts[key] = batch.count + (counts.get(key) else 0)
   }
@@ -125,6 +244,11 @@ fn make_loads(kitchen: Kitchen, groups: Groups) -> List<Load> {
   claim is_by_canner(result)
   claim every load in result { comes_from(groups, load) }
   claim every kind: Kind { count_loaded(kind, result) == count_grouped(kind, groups) }
+  claim every canner: Int {
+    every kind: Kind {
+      count_loaded_in(canner, kind, result) == count_grouped_in(canner, kind, groups.entry_list())
+    }
+  }
 
   var loads = List<Load>()
   entries = groups.entry_list().sorted_by(entry => entry.key.canner)
@@ -139,6 +263,12 @@ fn make_loads(kitchen: Kitchen, groups: Groups) -> List<Load> {
       count_loaded(kind, loads) == entries[..at].sum(done => count_of(kind, done.value))
     }
 
+    invariant every position: Int {
+      every kind: Kind {
+        count_loaded_in(position, kind, loads) == count_grouped_in(position, kind, entries[..at])
+      }
+    }
+
     to = entry.key
     canner = kitchen.canner(to.canner) else panic("the kitchen chose that canner")
     racks = packing.pack(canner, entry.value)
@@ -150,6 +280,23 @@ fn make_loads(kitchen: Kitchen, groups: Groups) -> List<Load> {
   }
 
   loads
+}
+
+// The choice is the right one for some batch of this kind.
+spec fn is_chosen(
+  kind: Kind,
+  choice: Choice,
+  harvest: [Batch],
+  rows: [Row],
+  altitude: Altitude,
+  kitchen: Kitchen,
+) -> Bool {
+  any batch in harvest {
+    batch.kind == kind and match choice {
+      :loaded(to) => kitchen.sends(to, rows, batch.kind, altitude, batch.pick)
+      :refused(reason) => kitchen.has_cause(reason, rows, batch.kind, altitude, batch.pick)
+    }
+  }
 }
 
 spec fn is_by_canner(loads: [Load]) -> Bool {
