@@ -75,7 +75,30 @@ awk '
   }
 ' out
 
-# That was the limit, so one jar more is a mistake.
+# A million lines of one kind. Every other one names one of a thousand pots, and the rest are left to
+# the planner, which adds them to the first pot's.
+awk 'BEGIN {
+  print "canner,method,size,count" > "pots.csv"
+  for (pot = 0; pot < 1000; pot++) print "p" pot ",water-bath,pint,10" > "pots.csv"
+  print "fruit,pack,size,count,canner" > "picked.csv"
+  for (pair = 0; pair < 500000; pair++) {
+    print "f1,hot,pint,1,p" (999 - pair % 1000) "\nf1,hot,pint,1," > "picked.csv"
+  }
+}'
+
+"$PROGRAM" picked.csv --table tables.csv --altitude 2500ft --canners pots.csv > out
+
+awk '
+  /^Load/ { pot = $4 }
+  /^  / { jars[pot] += $1; if ($1 != 10) partial++ }
+  END {
+    for (pot in jars) right += (jars[pot] == (pot == "p0:" ? 500500 : 500))
+    if (right != 1000) { print "jars went to the wrong pot"; exit 1 }
+    if (partial) { print "lines were not added together"; exit 1 }
+  }
+' out
+
+# The first file was at the limit, so one jar more is a mistake.
 echo "f1,hot,pint,1" >> jars.csv
 code=0
 "$PROGRAM" jars.csv --table tables.csv --altitude 2500ft --holds pint=9 > out 2> err || code=$?
