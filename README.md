@@ -40,9 +40,25 @@ each canner that has a load gets a line of totals:
     Load 1, in tall cooker: dial-gauge at 7 psi for 10 minutes
 
 A canner *suits* a jar if it holds that size, and a table row for its method covers the jar at your
-altitude. All jars of a kind go to the first canner that suits them. If that method's rows disagree
-about them, they're refused, and don't move on to a later canner. If the tables cover a jar but no
-canner suits it, the refusal says what canner it needs.
+altitude. Unless you pick one, jars go to the first canner that suits them. If that method's rows
+disagree about them, they're refused, and don't move on to a later canner. If the tables cover a jar
+but no canner suits it, the refusal says what canner it needs.
+
+### Picking the canner yourself
+Name it in the jars file's `canner` column, or leave the cell blank to let the planner choose:
+
+    fruit,pack,size,count,canner
+    peaches,hot,pint,10,
+    peaches,hot,pint,9,big pot
+    berries,raw,pint,4,big pot
+
+Lines of one kind that end up in the same canner are added together, and share loads as usual. If
+the canner that you name doesn't suit the jars, or its rows disagree about them, they're refused,
+and never moved to another:
+
+      3 x quart, peaches, hot pack: these jars need a water-bath canner that holds quart jars, and small pot isn't one
+
+A name that isn't in the canners file is a mistake, and so is any name without `--canners`.
 
 ## The files
 All are CSV in UTF-8, with a header row, and may have a `note` column, which is ignored. Names of
@@ -57,8 +73,9 @@ isn't compared with the rows that are, so you won't be told if it asks for a lon
 note or a heading, since stray quotes could otherwise hide a row. A quoted cell may hold commas and
 doubled quotes. Lines may end in LF or CRLF, and blank lines are passed over.
 
-**Jars** have the columns `fruit`, `pack`, `size` and `count`. The file may list 1,000,000 jars in
-all, whether they'd be loaded or refused. More is a mistake, at the first line that passes the limit.
+**Jars** have the columns `fruit`, `pack`, `size` and `count`, and may have `canner`. The file may
+list 1,000,000 jars in all, whether they'd be loaded or refused. More is a mistake, at the first line
+that passes the limit.
 
 **Canners** have the columns `canner`, `method`, `size` and `count`. Each line says how many jars of
 one size fill a canner, as `--holds` does. Canners are preferred in the order of their first lines,
@@ -84,6 +101,8 @@ file with no canners is a mistake.
 - No CSV row is dropped, added or changed, except that spaces around cells are trimmed, and a row
   with nothing but a note is passed over. No filled cell is in an unknown column.
 - Each kind of jar has the total that its lines give, and no line's jars go missing.
+- Each line's jars are for the canner that it names, or for none if that cell is blank. Every such
+  name is one of your canners', so there's none without `--canners`.
 - Each table line becomes one row, whose values come from its own cells. The row is for raw or hot
   pack, has a time, and has a pressure exactly if its method needs one.
 - There's at least one canner. Each has one method, and just the sizes and counts that its lines
@@ -99,11 +118,14 @@ that has no other mistake is accepted exactly if it lists that many or fewer.
   or for that canner's, count.
 - With `--holds`, a jar is refused only if no row covers it, two that do disagree, or the canner
   doesn't hold its size.
-- With `--canners`, a jar is only ever loaded in the first canner that suits it. It's refused only if
-  none does, or that canner's rows disagree about it.
-- A refusal's reason is true. If no row covers the jar, it names the first thing that the tables
-  lack, of fruit, pack, size, method (with `--method`) and altitude. If it asks for another canner,
-  it lists just the methods that cover the jar. Putting the reason into words is only tested.
+- With `--canners`, a jar whose line names a canner is never loaded in a different one. Any other
+  is only ever loaded in the first canner that suits it, whatever the other lines name. A jar is
+  refused only if it has no such canner that suits it, or that canner's rows disagree about it. This
+  is proved by count: each canner gets exactly as many of each kind as those rules send there.
+- A refusal's reason is true of a line of that kind. If no row covers the jar, it names the first
+  thing that the tables lack, of fruit, pack, size, method (with `--method`) and altitude. If it asks
+  for another canner, it lists just the methods that cover the jar. Putting the reason into words is
+  only tested, and so is how many jars each reason gets when one kind is refused for several.
 - Every load is in one of your canners, and has that canner's method. No load is empty, a load's jars
   add up to no more than its whole canner, and it never has more of one size than that canner holds.
 - Loads come canner by canner, in your order.
@@ -126,12 +148,13 @@ The proofs stop at these:
 - Parsing the options, which of them go together, and which `--altitude` or `--method` counts.
 - Turning the plan into text, each canner's totals, the order of one canner's loads and of the
   refusals, and keeping escape codes in a file's name out of the plan.
-- That each canner's loads are what `--holds` and `--method` would give for its jars.
+- That each canner's loads are what `--holds` and `--method` would give for its jars, and that lines
+  which end up together are printed as one.
 - Filling the loads well: jars of one size and setting take the fewest loads possible, while mixed
   sizes go largest first and may not.
 
-Two tests compare the whole command, from generated files to the printed plan, with plain models of
-one canner and of several. A script checks both kinds of plan for a million jars. Overflow and
-indexes are checked at run time. It isn't proved that a run finishes: the files and the plan are held
-in memory. Each kind of jar is compared with every table row, which takes seconds for 10,000 kinds
-and 30,000 rows.
+Three tests compare the whole command, from generated files to the printed plan, with plain models of
+one canner, of several and of picked ones. A script checks each kind of plan for a million jars.
+Overflow and indexes are checked at run time. It isn't proved that a run finishes: the files and the
+plan are held in memory. Each kind of jar is compared with every table row, which takes seconds for
+10,000 kinds and 30,000 rows, and that's done again for each canner that its lines name.
