@@ -95,6 +95,10 @@ file with no canners is a mistake.
 | `pressure` | for the two gauge methods only: the pressure at this altitude, as `11 psi` or `76 kPa` |
 
 ## What's proved
+The proofs start from what each cell is taken to mean, and end with the plan before it's put into
+words. So reading a cell such as `1001-3000 ft`, and printing a load's time, pressure and jars, are
+only tested. A *kind* of jar is one fruit, pack style and size.
+
 **Reading a file,** whenever it's accepted:
 - No error in its CSV was passed over.
 - No cell or heading holds a line feed or a carriage return, so no line is part of another's cell.
@@ -118,14 +122,15 @@ that has no other mistake is accepted exactly if it lists that many or fewer.
   or for that canner's, count.
 - With `--holds`, a jar is refused only if no row covers it, two that do disagree, or the canner
   doesn't hold its size.
-- With `--canners`, a jar whose line names a canner is never loaded in a different one. Any other
-  is only ever loaded in the first canner that suits it, whatever the other lines name. A jar is
-  refused only if it has no such canner that suits it, or that canner's rows disagree about it. This
-  is proved by count: each canner gets exactly as many of each kind as those rules send there.
-- A refusal's reason is true of a line of that kind. If no row covers the jar, it names the first
-  thing that the tables lack, of fruit, pack, size, method (with `--method`) and altitude. If it asks
-  for another canner, it lists just the methods that cover the jar. Putting the reason into words is
-  only tested, and so is how many jars each reason gets when one kind is refused for several.
+- With `--canners`, each canner gets exactly as many jars of each kind as these rules send there:
+  - A jar whose line names a canner goes in that one, and never in another.
+  - Any other jar goes in the first canner that suits it, whatever the other lines name.
+  - A jar is refused instead if the named canner doesn't suit it, if no canner does, or if the rows
+    for its canner's method disagree about it.
+- A refusal's reason is true. If it says that the tables lack something, that's the first thing they
+  lack, of fruit, pack, size, method (with `--method`) and altitude. If it asks for another canner,
+  it lists just the methods that cover the jar. When one kind is refused for several reasons, each is
+  true of some of its jars, but how many jars each gets is only tested.
 - Every load is in one of your canners, and has that canner's method. No load is empty, a load's jars
   add up to no more than its whole canner, and it never has more of one size than that canner holds.
 - Loads come canner by canner, in your order.
@@ -137,14 +142,16 @@ that has no other mistake is accepted exactly if it lists that many or fewer.
 - The plan is made from the jars that were read, every row that was read from the tables, and just
   the sizes and counts in `--holds`, or the canners that were read.
 - If a file can't be read, or a mistake is found in it or in `--holds`, no plan is printed and the
-  exit code is 2. Otherwise the plan is written once, and the exit code is 0, 1 or 3 as above.
+  exit code is 2.
+- If a plan is made, it's written once, and the exit code is 0, 1 or 3 as above.
 
 ## What's only tested
 The proofs stop at these:
 - What a cell's text means: which names count as the same, and how a method, an altitude, a band or
   a pressure is spelled.
-- That good CSV, a good table and a good canners file are accepted, any mistakes beyond those above,
-  and the messages and line numbers.
+- That good files and options always give a plan.
+- Catching mistakes other than those above, and every message and line number.
+- Whether a refusal blames the tables or `--holds`, when both lack something.
 - Parsing the options, which of them go together, and which `--altitude` or `--method` counts.
 - Turning the plan into text, each canner's totals, the order of one canner's loads and of the
   refusals, and keeping escape codes in a file's name out of the plan.
