@@ -810,6 +810,27 @@ test "the help mentions the canner column" with scenarios {
   })
 }
 
+const with_holds = "jars.csv --table tables.csv --altitude 2500ft --holds pint=9"
+const four_peaches = "fruit,pack,size,count\npeaches,hot,pint,4\n"
+const noted_header = "fruit,pack,size,method,altitude,minutes,add_minutes,pressure,note\n"
+
+test "an adjustment isn't taken for the whole time or pressure" with scenarios {
+  (rows, message) = each(
+    (
+      "peaches,hot,pint,water-bath,0-1000 ft,20,,,\npeaches,hot,pint,water-bath,1001-3000 ft,+5,,,\n",
+      "minutes can't have a plus sign, as in \"+5\": give the time, and put what's added under add_minutes",
+    ),
+    (
+      "peaches,hot,pint,dial-gauge,0-2000 ft,10,,6 psi,\npeaches,hot,pint,dial-gauge,2001-4000 ft,10,,+2 psi,\n",
+      "pressure can't have a plus sign, as in \"+2 psi\": give the whole pressure at this altitude",
+    ),
+  )
+  with_files(four_peaches, noted_header + rows, "", () => {
+    expect run_command(with_holds) == stopped("tables.csv:3: {message}")
+    expect run_command(with_holds.replace("2500ft", "0ft")) == stopped("tables.csv:3: {message}")
+  })
+}
+
 // The rest compares the whole command, from the files' text to the printed plan, with a plain
 // reading of the rules. The model calls none of the program's code, and has so few values that
 // rows and jars often match, overlap and disagree.
