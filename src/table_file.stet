@@ -21,6 +21,11 @@ pub fn read(text: Str, file_name: Str) -> List<Row> {
     result.size == lines.size and every at in 0..lines.size { is_copy_of(result[at], lines[at]) }
   }
 
+  // The harm: no adjustment passes for the whole time or pressure, whichever jars the row is for.
+  claim if succeeds and sheet.read(text, required, optional) returns lines {
+    every line in lines { has_whole_settings(line) }
+  }
+
   sheet.read(text, required, optional).map(line => read_row(line, file_name))
 }
 
@@ -46,8 +51,15 @@ spec fn is_complete(row: Row) -> Bool {
     and if row.pressure is some(pressure) { pressure.amount > 0 }
 }
 
+// The time is digits alone, and the pressure has no plus sign anywhere.
+spec fn has_whole_settings(line: Line) -> Bool {
+  (line.cell("minutes") is some(minutes) and every c in minutes.bytes { c is '0'..='9' })
+    and if line.cell("pressure") is some(pressure) { not pressure.has('+') }
+}
+
 fn read_row(line: Line, file_name: Str) -> Row {
   claim if succeeds { is_complete(result) and is_copy_of(result, line) }
+  claim if succeeds { has_whole_settings(line) }
 
   kind = jars_file.read_kind(line)
   if kind.pack is not "raw" | "hot" {
