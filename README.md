@@ -94,6 +94,10 @@ file with no canners is a mistake.
 | `add_minutes` | optional: the minutes to add at this altitude, if your source gives them separately |
 | `pressure` | for the two gauge methods only: the pressure at this altitude, as `11 psi` or `76 kPa` |
 
+These slips are mistakes, even if no jar needs the row:
+- **A plus sign under `minutes` or `pressure`,** as in `+5` or `+2 psi`, since that's an adjustment
+  and not the whole setting. `+5` under `add_minutes` adds 5.
+
 ## What's proved
 The proofs start from what each cell is taken to mean, and end with the plan before it's put into
 words. So reading a cell such as `1001-3000 ft`, and printing a load's time, pressure and jars, are
@@ -109,6 +113,7 @@ only tested. A *kind* of jar is one fruit, pack style and size.
   name is one of your canners', so there's none without `--canners`.
 - Each table line becomes one row, whose values come from its own cells. The row is for raw or hot
   pack, has a time, and has a pressure exactly if its method needs one.
+- No table row has a plus sign under `minutes` or `pressure`.
 - There's at least one canner. Each has one method, and just the sizes and counts that its lines
   give, with no size twice. They're in the order of their first lines.
 - The names of your jars and canners hold no line break, escape code or other control character.

@@ -203,6 +203,9 @@ pub spec fn Line.number_in(self, column: Str) -> Int? { parsed_int(try @cell(col
 
 pub fn Line.has(self, column: Str) -> Bool { @cells.has(column) }
 
+// Returns none if the cell is blank.
+pub fn Line.find(self, column: Str) -> Str? { @cells.get(column) }
+
 // Reads a cell that mustn't be blank. `expected` tells the user what `parse` accepts.
 pub fn Line.get<T: Owned>(self, column: Str, expected: Str, parse: fn(Str) -> T?) -> T {
   cell = @cells.get(column) else fail @mistake("{column} is blank")

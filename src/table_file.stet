@@ -72,6 +72,7 @@ fn read_row(line: Line, file_name: Str) -> Row {
     "like \"1001-3000 ft\", \"up to 305 m\" or \"above 6000 ft\"",
     cell => Band.read(cell),
   )
+  check_no_plus(line, "minutes", "give the time, and put what's added under add_minutes")
   minutes = read_minutes(line, "minutes")
   if minutes == 0 { fail line.mistake("minutes must be 1 or more") }
   added_minutes = if line.has("add_minutes") { read_minutes(line, "add_minutes") } else { 0 }
@@ -81,6 +82,13 @@ fn read_row(line: Line, file_name: Str) -> Row {
 
 pub fn read_method(line: Line) -> Method {
   line.get("method", tables.method_names, cell => Method.read(cell))
+}
+
+// Sources write an adjustment for altitude as "+5", which would read as a whole setting of 5.
+fn check_no_plus(line: Line, column: Str, advice: Str) {
+  if line.find(column) is some(cell) and cell.has('+') {
+    fail line.mistake("{column} can't have a plus sign, as in \"{cell}\": {advice}")
+  }
 }
 
 fn read_minutes(line: Line, column: Str) -> u32 {
@@ -96,6 +104,7 @@ fn read_pressure(line: Line, method: Method) -> Pressure? {
     return none
   }
 
+  check_no_plus(line, "pressure", "give the whole pressure at this altitude")
   pressure = line.get("pressure", "like \"11 psi\" or \"76 kPa\"", cell => parse_pressure(cell))
   if pressure.amount <= 0 { fail line.mistake("pressure must be more than 0") }
   pressure

@@ -86,3 +86,12 @@ test "a pressure is read with its own digits and unit" (hundredths: u16, is_metr
   expect pressure?.amount.text() == amount
   expect pressure?.unit == if is_metric { :kpa } else { :psi }
 }
+
+test "a plus sign is a mistake in a time or a pressure, however the number is written" {
+  minutes = each("+20", " +020", "+0", "+ 5", "20+5")
+  expect mistake("figs,raw,pint,steam,0-9 ft,{minutes},{each("", "5")},")
+    .starts_with("2: minutes can't have a plus sign, as in \"{minutes.trim()}\": ")
+  pressure = each("+.5psi", "+76 kPa", "1.1e+1 psi", "11 psi +2")
+  expect mistake("figs,raw,pint,weighted-gauge,0-9 ft,8,,{pressure}")
+    .starts_with("2: pressure can't have a plus sign, as in \"{pressure}\": ")
+}
