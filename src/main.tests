@@ -831,6 +831,16 @@ test "an adjustment isn't taken for the whole time or pressure" with scenarios {
   })
 }
 
+test "added minutes that were typed under note aren't lost" with scenarios {
+  table = noted_header + "peaches,hot,pint,water-bath,0-3000 ft,20,,,5\n"
+  with_files(four_peaches, table, "", () => {
+    expect run_command(with_holds) == stopped(
+      "tables.csv:2: note can't be just a number, as in \"5\": "
+        + "put added minutes under add_minutes, or add a word to the note"
+    )
+  })
+}
+
 // The rest compares the whole command, from the files' text to the printed plan, with a plain
 // reading of the rules. The model calls none of the program's code, and has so few values that
 // rows and jars often match, overlap and disagree.
