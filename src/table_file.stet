@@ -26,6 +26,11 @@ pub fn read(text: Str, file_name: Str) -> List<Row> {
     every line in lines { has_whole_settings(line) }
   }
 
+  // The harm: no minutes are lost because they were typed under note.
+  claim if succeeds and sheet.read(text, required, optional) returns lines {
+    every line in lines { not has_minutes_in_note(line) }
+  }
+
   sheet.read(text, required, optional).map(line => read_row(line, file_name))
 }
 
@@ -57,9 +62,14 @@ spec fn has_whole_settings(line: Line) -> Bool {
     and if line.cell("pressure") is some(pressure) { not pressure.has('+') }
 }
 
+// The note reads as a whole number, of any size, with no minus sign.
+spec fn has_minutes_in_note(line: Line) -> Bool {
+  line.cell("note") is some(note) and parsed_int(note) is not none and not note.starts_with("-")
+}
+
 fn read_row(line: Line, file_name: Str) -> Row {
   claim if succeeds { is_complete(result) and is_copy_of(result, line) }
-  claim if succeeds { has_whole_settings(line) }
+  claim if succeeds { has_whole_settings(line) and not has_minutes_in_note(line) }
 
   kind = jars_file.read_kind(line)
   if kind.pack is not "raw" | "hot" {
