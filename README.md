@@ -61,9 +61,9 @@ and never moved to another:
 A name that isn't in the canners file is a mistake, and so is any name without `--canners`.
 
 ## The files
-All are CSV in UTF-8, with a header row, and may have a `note` column, which is ignored. Names of
-fruits, sizes and canners are your own, and have to match apart from case, spacing and invisible
-characters, such as the soft hyphens in pasted text.
+All are CSV in UTF-8, with a header row, and may have a `note` column, which never changes a
+plan. Names of fruits, sizes and canners are your own, and have to match apart from case, spacing and
+invisible characters, such as the soft hyphens in pasted text.
 
 **Check your spelling.** A misspelled or look-alike name, such as `peachs`, or `peaches` with a
 Cyrillic `а`, counts as a different name. A table row with such a name isn't used for your jars, and
@@ -97,6 +97,9 @@ file with no canners is a mistake.
 These slips are mistakes, even if no jar needs the row:
 - **A plus sign under `minutes` or `pressure`,** as in `+5` or `+2 psi`, since that's an adjustment
   and not the whole setting. `+5` under `add_minutes` adds 5.
+- **A note that's only the digits 0 to 9,** with or without a plus sign in front, whatever
+  `add_minutes` holds, since it may be minutes in the wrong column. Other notes, such as `page 5`,
+  are ignored. So are notes in the jars and canners files, and a row with nothing but a note.
 
 ## What's proved
 The proofs start from what each cell is taken to mean, and end with the plan before it's put into
@@ -113,7 +116,7 @@ only tested. A *kind* of jar is one fruit, pack style and size.
   name is one of your canners', so there's none without `--canners`.
 - Each table line becomes one row, whose values come from its own cells. The row is for raw or hot
   pack, has a time, and has a pressure exactly if its method needs one.
-- No table row has a plus sign under `minutes` or `pressure`.
+- No table row has a plus sign under `minutes` or `pressure`, or a note that's only a number.
 - There's at least one canner. Each has one method, and just the sizes and counts that its lines
   give, with no size twice. They're in the order of their first lines.
 - The names of your jars and canners hold no line break, escape code or other control character.

@@ -841,6 +841,16 @@ test "added minutes that were typed under note aren't lost" with scenarios {
   })
 }
 
+test "a number is still a good note in the jars and canners files" with scenarios {
+  jars = "fruit,pack,size,count,note\npeaches,hot,pint,4,5\n"
+  canners = "canner,method,size,count,note\nbig pot,water-bath,pint,9,+5\n"
+  with_files(jars, orchard, canners, () => {
+    run = run_command(with_canners)
+    expect run.exit_code == 0
+    expect run.stdout.ends_with("water-bath for 25 minutes\n  4 x pint, peaches, hot pack\n")
+  })
+}
+
 // The rest compares the whole command, from the files' text to the printed plan, with a plain
 // reading of the rules. The model calls none of the program's code, and has so few values that
 // rows and jars often match, overlap and disagree.

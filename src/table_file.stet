@@ -87,6 +87,7 @@ fn read_row(line: Line, file_name: Str) -> Row {
   if minutes == 0 { fail line.mistake("minutes must be 1 or more") }
   added_minutes = if line.has("add_minutes") { read_minutes(line, "add_minutes") } else { 0 }
   pressure = read_pressure(line, method)
+  check_note(line)
   Row { kind, band, method, pressure, minutes, added_minutes, origin: "{file_name}:{line.number}" }
 }
 
@@ -98,6 +99,16 @@ pub fn read_method(line: Line) -> Method {
 fn check_no_plus(line: Line, column: Str, advice: Str) {
   if line.find(column) is some(cell) and cell.has('+') {
     fail line.mistake("{column} can't have a plus sign, as in \"{cell}\": {advice}")
+  }
+}
+
+// With one comma too many, the minutes to add land under note.
+fn check_note(line: Line) {
+  note = line.find("note") else return
+  digits = note.trim_prefix("+")
+  if not digits.is_empty() and digits.bytes.all(c => c.is_digit()) {
+    advice = "put added minutes under add_minutes, or add a word to the note"
+    fail line.mistake("note can't be just a number, as in \"{note}\": {advice}")
   }
 }
 

@@ -2,9 +2,10 @@ import ./altitude { Altitude }
 import ./jars { Kind }
 
 const header = "fruit,pack,size,method,altitude,minutes,add_minutes,pressure\n"
+const noted_header = header.replace("\n", ",note\n")
 
-fn mistake(row: Str) -> Text {
-  _ = read(header + row, "t.csv") catch e { return "{e.line}: {e.message}" }
+fn mistake(row: Str, heading: Str = header) -> Text {
+  _ = read(heading + row, "t.csv") catch e { return "{e.line}: {e.message}" }
   "no mistake"
 }
 
@@ -94,4 +95,20 @@ test "a plus sign is a mistake in a time or a pressure, however the number is wr
   pressure = each("+.5psi", "+76 kPa", "1.1e+1 psi", "11 psi +2")
   expect mistake("figs,raw,pint,weighted-gauge,0-9 ft,8,,{pressure}")
     .starts_with("2: pressure can't have a plus sign, as in \"{pressure}\": ")
+}
+
+test "a note that's only a number is a mistake, whatever add_minutes holds" {
+  note = each("", "+") + each("0", "5", "007", "9".repeat(40))
+  row = "figs,raw,pint,steam,0-9 ft,20,{each("", "0", "5")},,"
+  expect mistake(row + each(note, " {note}\u{a0}", "\"{note}\""), noted_header)
+    .starts_with("2: note can't be just a number, as in \"{note}\": ")
+
+  // A row with nothing but a note isn't a process.
+  expect read("{noted_header},,,,,,,,{note}", "t.csv") == []
+}
+
+test "any other note is ignored" {
+  row = "figs,raw,pint,steam,0-9 ft,20,,"
+  note = each("page 5", "add 5", "5 min", "-5", "5.5", "1e1", "+", "++5", "+ 5", "5+", "5 5", "٥")
+  expect read("{noted_header}{row},{note}", "t.csv") == read(header + row, "t.csv")
 }
