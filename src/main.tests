@@ -851,6 +851,46 @@ test "a number is still a good note in the jars and canners files" with scenario
   })
 }
 
+test "a pressure in the wrong unit stops the run, even if no jar needs it" with scenarios {
+  (rows, message) = each(
+    (
+      "peaches,hot,pint,dial-gauge,0-3000 ft,10,,11 kPa,\n",
+      "2: a pressure under 30 must be in psi, not \"11 kPa\"",
+    ),
+    (
+      "peaches,hot,pint,water-bath,0-3000 ft,25,,,\npears,hot,pint,dial-gauge,0-3000 ft,10,,30 psi,\n",
+      "3: a pressure of 30 or more must be in kPa, not \"30 psi\"",
+    ),
+  )
+  with_files(four_peaches, noted_header + rows, "", () => {
+    expect run_command(with_holds) == stopped("tables.csv:{message}: check its number and unit")
+  })
+}
+
+test "a table that only comes close to those slips is planned" with scenarios {
+  jars = "fruit,pack,size,count,note\npeaches,hot,pint,4,5\npears,hot,pint,3,\nplums,raw,pint,2,\n"
+  table = noted_header
+    + ",,,,,,,,2027\n"
+    + "peaches,hot,pint,water-bath,0-3000 ft,20,+5,,page 5\n"
+    + "pears,hot,pint,dial-gauge,0-3000 ft,10,,29.99 psi,\n"
+    + "plums,raw,pint,dial-gauge,0-3000 ft,10,,30 kPa,"
+  stdout = """
+    9 jars in 3 loads, 0 refused.
+    Times and pressures are already adjusted for 2500 ft.
+
+    Load 1: water-bath for 25 minutes
+      4 x pint, peaches, hot pack
+
+    Load 2: dial-gauge at 29.99 psi for 10 minutes
+      3 x pint, pears, hot pack
+
+    Load 3: dial-gauge at 30 kPa for 10 minutes
+      2 x pint, plums, raw pack
+
+    """
+  with_files(jars, table, "", () => { expect run_command(with_holds) == CommandResult { stdout } })
+}
+
 // The rest compares the whole command, from the files' text to the printed plan, with a plain
 // reading of the rules. The model calls none of the program's code, and has so few values that
 // rows and jars often match, overlap and disagree.
