@@ -12,6 +12,7 @@ pub fn read(text: Str, file_name: Str) -> List<Row> {
   claim if sheet.read(text, required, optional) fails _ { fails }
 
   // A row has a known pack style and a time, and it has a pressure exactly if its method needs one.
+  // That pressure is in its unit's range.
   claim if succeeds {
     every row in result { is_complete(row) }
   }
@@ -53,7 +54,15 @@ spec fn is_complete(row: Row) -> Bool {
   row.kind.pack is "raw" | "hot"
     and row.minutes >= 1
     and (row.pressure is not none) == (row.method is :dial_gauge | :weighted_gauge)
-    and if row.pressure is some(pressure) { pressure.amount > 0 }
+    and if row.pressure is some(pressure) { is_in_range(pressure) }
+}
+
+// The ranges don't overlap, so no number is accepted with both units.
+spec fn is_in_range(pressure: Pressure) -> Bool {
+  match pressure.unit {
+    :psi => 0.01 <= pressure.amount <= 29.99
+    :kpa => pressure.amount >= 30
+  }
 }
 
 // The time is digits alone, and the pressure has no plus sign anywhere.
