@@ -27,8 +27,9 @@
     it, whatever the other lines name. A canner suits a jar if it holds that size, and a table row
     for its method covers the jar at my altitude.
 11. A jar whose line names a canner is never loaded in a different one.
-12. I never get a plan from a table that has a plus sign under `minutes` or `pressure`, or a row
-    whose note is only digits, with or without a plus sign in front.
+12. I never get a plan from a table that has a plus sign under `minutes` or `pressure`, a row
+    whose note is only digits, with or without a plus sign in front, or a pressure that's under 30
+    and in kPa, or 30 or more and in psi.
 
 ## Other rules
 - Sizes may share a load. A jar takes 1/N of a canner that holds N of its size, and a load fits if

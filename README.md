@@ -100,6 +100,12 @@ These slips are mistakes, even if no jar needs the row:
 - **A note that's only the digits 0 to 9,** with or without a plus sign in front, whatever
   `add_minutes` holds, since it may be minutes in the wrong column. Other notes, such as `page 5`,
   are ignored. So are notes in the jars and canners files, and a row with nothing but a note.
+- **A pressure in the wrong unit.** One under 30 must be in psi, and one of 30 or more must be in
+  kPa. So `29.99 psi` and `30 kPa` are accepted, and `30 psi` and `29.99 kPa` are mistakes. The unit
+  is never changed for you.
+
+The last two rules catch only those slips. A note such as `add 5` is ignored, and a wrong number
+isn't noticed.
 
 ## What's proved
 The proofs start from what each cell is taken to mean, and end with the plan before it's put into
@@ -117,6 +123,7 @@ only tested. A *kind* of jar is one fruit, pack style and size.
 - Each table line becomes one row, whose values come from its own cells. The row is for raw or hot
   pack, has a time, and has a pressure exactly if its method needs one.
 - No table row has a plus sign under `minutes` or `pressure`, or a note that's only a number.
+  Every pressure is under 30 and in psi, or 30 or more and in kPa.
 - There's at least one canner. Each has one method, and just the sizes and counts that its lines
   give, with no size twice. They're in the order of their first lines.
 - The names of your jars and canners hold no line break, escape code or other control character.

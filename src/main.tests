@@ -909,7 +909,7 @@ table Way | method: Str  | pressure: Str {
   boil    | "water-bath" | ""
   low     | "dial-gauge" | "5 psi"
   high    | "dial-gauge" | "10 psi"
-  metric  | "dial-gauge" | "5 kPa"
+  metric  | "dial-gauge" | "34.47 kPa"  // This is 5 psi, but pressures aren't converted.
 }
 
 data Sort { fruit: Fruit, pack: Pack, size: JarSize }

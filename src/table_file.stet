@@ -137,7 +137,23 @@ fn read_pressure(line: Line, method: Method) -> Pressure? {
   check_no_plus(line, "pressure", "give the whole pressure at this altitude")
   pressure = line.get("pressure", "like \"11 psi\" or \"76 kPa\"", cell => parse_pressure(cell))
   if pressure.amount <= 0 { fail line.mistake("pressure must be more than 0") }
+  check_unit(line, pressure)
   pressure
+}
+
+// Either the number or the unit could be the slip, so the unit is never changed to fit.
+fn check_unit(line: Line, pressure: Pressure) {
+  (amounts, unit) = if pressure.amount < 30 {
+    ("under 30", PressureUnit.psi)
+  } else {
+    ("of 30 or more", PressureUnit.kpa)
+  }
+
+  if pressure.unit != unit {
+    typed = line.find("pressure") else panic("the pressure was read from this cell")
+    rule = "a pressure {amounts} must be in {unit.symbol}"
+    fail line.mistake("{rule}, not \"{typed}\": check its number and unit")
+  }
 }
 
 fn parse_pressure(text: Str) -> Pressure? {

@@ -112,3 +112,14 @@ test "any other note is ignored" {
   note = each("page 5", "add 5", "5 min", "-5", "5.5", "1e1", "+", "++5", "+ 5", "5+", "5 5", "٥")
   expect read("{noted_header}{row},{note}", "t.csv") == read(header + row, "t.csv")
 }
+
+test "each amount is a good pressure in just one unit, which is kept" {
+  (amount, good, bad) = each(
+    (each("0.01", "11", "29.99", "2999e-2"), PressureUnit.psi, PressureUnit.kpa),
+    (each("30", "30.00", "3e1", "76", "1000"), PressureUnit.kpa, PressureUnit.psi),
+  )
+  row = "figs,raw,pint,{each("dial-gauge", "weighted-gauge")},0-9 ft,8,,{amount}"
+  expect read("{header}{row} {good.symbol}", "t.csv")[0].pressure?.unit == good
+  expect mistake("{row} {bad.symbol}")
+    .contains(" must be in {good.symbol}, not \"{amount} {bad.symbol}\": ")
+}
