@@ -891,6 +891,31 @@ test "a table that only comes close to those slips is planned" with scenarios {
   with_files(jars, table, "", () => { expect run_command(with_holds) == CommandResult { stdout } })
 }
 
+test "a line that looks blank is passed over in any file, and still counts" with scenarios {
+  jars = "fruit,pack,size,count\npeaches,hot,pint,4\n\u{a0}\npears,hot,pint,3\n  "
+  table = " \nfruit,pack,size,method,altitude,minutes\n"
+    + "peaches,hot,pint,water-bath,0-3000 ft,25\n"
+    + "pears,hot,pint,water-bath,0-3000 ft,25\n"
+    + "\t\n"
+    + "pears,hot,pint,water-bath,0-3000 ft,30\n"
+  canners = "canner,method,size,count\r\n \t \r\nbig pot,water-bath,pint,9\r\n"
+  stdout = """
+    4 jars in 1 load, 3 refused.
+    Times and pressures are already adjusted for 2500 ft.
+    big pot: 4 jars in 1 load, 25 minutes of processing.
+
+    Load 1, in big pot: water-bath for 25 minutes
+      4 x pint, peaches, hot pack
+
+    Refused, and not in any load:
+      3 x pint, pears, hot pack: the rows at tables.csv:4 and tables.csv:6 give different settings
+
+    """
+  with_files(jars, table, canners, () => {
+    expect run_command(with_canners) == CommandResult { exit_code: 1, stdout }
+  })
+}
+
 // The rest compares the whole command, from the files' text to the printed plan, with a plain
 // reading of the rules. The model calls none of the program's code, and has so few values that
 // rows and jars often match, overlap and disagree.
