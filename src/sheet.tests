@@ -117,11 +117,15 @@ fn outcome(body: Str) -> (List<(Int, Map<Text, Text>)>, Int?) {
   (lines.map(line => (line.number, line.cells)), none)
 }
 
-fn check_line_by_line(typed: [(Cell, Cell?, Ending)]) {
-  lines = typed.map(((first, second, ending)) => {
+fn typed_lines(typed: [(Cell, Cell?, Ending)]) -> List<Text> {
+  typed.map(((first, second, ending)) => {
     rest = if second is some(cell) { ",{cell.typed}" } else { "" }
     "{first.typed}{rest}{ending.typed}"
   })
+}
+
+fn check_line_by_line(typed: [(Cell, Cell?, Ending)]) {
+  lines = typed_lines(typed)
 
   // Each line is read with blank lines in place of the others.
   alone = List.filled_by(lines.size, at => outcome("\n".repeat(at) + lines[at]))
@@ -142,6 +146,64 @@ test "no line changes how the next is read" {
       }
     }
   }
+}
+
+table Space | typed: Str {
+  plain     | " "
+  tab       | "\t"
+  no_break  | "\u{a0}"
+  narrow    | "\u{202f}"
+}
+
+type Spaces = List<Space> where it.size <= 4
+
+// A blank line, and how many of the file's other lines come before it.
+data Blank { after: u8, spaces: Spaces, ending: Ending }
+type Blanks = List<Blank> where it.size <= 6
+
+// Returns each row's line and cells, or else the mistake.
+fn reading(text: Str) -> (List<(Int, Map<Text, Text>)>, Mistake?) {
+  lines = read(text, ["fruit"]) catch e { return ([], e) }
+  (lines.map(line => (line.number, line.cells)), none)
+}
+
+test "blank lines change nothing but line numbers" (
+  typed: Typed,
+  blanks: Blanks,
+  unfinished: Spaces,
+  has_bom: Bool,
+) {
+  lines = ["fruit,note\n"] + typed_lines(typed)
+  var text = "", numbers = List<Int>()
+  for at in 0..=lines.size {
+    for blank in blanks.filter(blank => Int(blank.after) % (lines.size + 1) == at) {
+      text.add(blank.spaces.map(space => space.typed).join("") + blank.ending.typed)
+    }
+
+    numbers.push(text.count("\n") + 1)
+    text.add(lines.get(at) else unfinished.map(space => space.typed).join(""))
+  }
+
+  (rows, mistake) = reading(lines.join(""))
+  expect reading(if has_bom { "\u{feff}{text}" } else { text })
+    == (
+      rows.map(((number, cells)) => (numbers[number - 1], cells)),
+      mistake.map(found => Mistake { ..found, line: numbers[found.line - 1] }),
+    )
+}
+
+test "a line with anything else among its spaces isn't passed over" {
+  for code in 0..=0xffff {
+    c = Char.of(u32(code)) else continue
+    if c == '\n' or Space.all.any(space => space.typed == "{c}") { continue }
+
+    for line in ["{c} ", " {c} ", "\u{a0}{c}\r"] {
+      expect reading("fruit,note,\n{line}\nfigs,,\n").1?.line == 2
+    }
+  }
+
+  // Quotes make a cell, even of nothing but spaces.
+  expect reading("fruit,note\n{each(`""`, `"  "`)}\n").1?.line == 2
 }
 
 test "a line break in any cell is reported at the line on which its quote opens" {
