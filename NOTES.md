@@ -30,6 +30,7 @@
 12. I never get a plan from a table that has a plus sign under `minutes` or `pressure`, a row
     whose note is only digits, with or without a plus sign in front, or a pressure that's under 30
     and in kPa, or 30 or more and in psi.
+13. Blank lines change nothing but line numbers, and no line with data is passed over.
 
 ## Other rules
 - Sizes may share a load. A jar takes 1/N of a canner that holds N of its size, and a load fits if
@@ -44,6 +45,8 @@
 - An unknown pack style refuses those jars. In a table, it's a mistake.
 - A blank required cell, an unknown column or a bad row stops the run, even if no jar needs that row.
 - A row with nothing but a note is passed over.
+- A narrow no-break space (U+202F) counts as a no-break space. A line with any other kind of space,
+  an invisible character, or quotes around its spaces isn't blank.
 - A cell with a line break is reported at the line on which its quote opens, even if it spoils the
   CSV further on. A quote that never closes, and a lone carriage return outside quotes, have their
   own messages.

@@ -71,7 +71,10 @@ isn't compared with the rows that are, so you won't be told if it asks for a lon
 
 **A row is one line.** A cell that holds a line feed or a carriage return is a mistake, even in a
 note or a heading, since stray quotes could otherwise hide a row. A quoted cell may hold commas and
-doubled quotes. Lines may end in LF or CRLF, and blank lines are passed over.
+doubled quotes. Lines may end in LF or CRLF.
+
+**Blank lines are passed over,** before the header or after it, but count in line numbers. A line of
+nothing but spaces, no-break spaces and tabs is blank.
 
 **Jars** have the columns `fruit`, `pack`, `size` and `count`, and may have `canner`. The file may
 list 1,000,000 jars in all, whether they'd be loaded or refused. More is a mistake, at the first line
@@ -115,8 +118,9 @@ only tested. A *kind* of jar is one fruit, pack style and size.
 **Reading a file,** whenever it's accepted:
 - No error in its CSV was passed over.
 - No cell or heading holds a line feed or a carriage return, so no line is part of another's cell.
-- No CSV row is dropped, added or changed, except that spaces around cells are trimmed, and a row
-  with nothing but a note is passed over. No filled cell is in an unknown column.
+- A line is only taken for blank if it has no data, and no other line is changed before it's read.
+- No other CSV row is dropped, added or changed, except that spaces around cells are trimmed, and a
+  row with nothing but a note is passed over. No filled cell is in an unknown column.
 - Each kind of jar has the total that its lines give, and no line's jars go missing.
 - Each line's jars are for the canner that it names, or for none if that cell is blank. Every such
   name is one of your canners', so there's none without `--canners`.
@@ -164,7 +168,7 @@ that has no other mistake is accepted exactly if it lists that many or fewer.
 The proofs stop at these:
 - What a cell's text means: which names count as the same, and how a method, an altitude, a band or
   a pressure is spelled.
-- That good files and options always give a plan.
+- That good files and options always give a plan, and that every blank line is passed over.
 - Catching mistakes other than those above, and every message and line number.
 - Whether a refusal blames the tables or `--holds`, when both lack something.
 - Parsing the options, which of them go together, and which `--altitude` or `--method` counts.

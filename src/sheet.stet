@@ -66,6 +66,17 @@ spec fn is_one_line(row: [Text]) -> Bool {
   every cell in row { not cell.has('\n') and not cell.has('\r') }
 }
 
+// A line may be emptied only if it has nothing but spacing, a byte-order mark and its ending.
+spec fn keeps_data(kept: [u8], line: [u8]) -> Bool {
+  kept == line
+    or ((kept == "" or kept == "\r")
+      and every c in utf8_chars(line) { c is 0x20 | 0x09 | 0xa0 | 0x202f | 0xfeff | 0x0d })
+}
+
+spec fn has_same_data(kept: [List<u8>], lines: [List<u8>]) -> Bool {
+  kept.size == lines.size and every at in 0..lines.size { keeps_data(kept[at], lines[at]) }
+}
+
 // A column that isn't listed is a mistake, because a misspelled "add_minutes" that was passed over
 // would shorten every time in the file. Any file may have a "note" column.
 pub fn read(text: Str, required: [Str], optional: [Str] = []) -> List<Line> {
@@ -75,14 +86,63 @@ pub fn read(text: Str, required: [Str], optional: [Str] = []) -> List<Line> {
   }
 
   claim if succeeds {
-    is_whole_sheet(result, text) and has_known_columns(result, required, optional)
+    is_whole_sheet(result, empty_blank_lines(text))
+      and has_known_columns(result, required, optional)
   }
 
   // The harm: no line is read as part of another line's cell.
-  claim if succeeds { has_rows_of_one_line(text) }
+  claim if succeeds { has_rows_of_one_line(empty_blank_lines(text)) }
 
-  read_lines(text, required, optional) catch csv.ParseError(e) { fail explain(e, text) }
+  emptied = empty_blank_lines(text)
+  read_lines(emptied, required, optional) catch csv.ParseError(e) { fail explain(e, emptied) }
 }
+
+// The CSV reader only passes over a line that's empty. Every line break stays, for line numbers.
+fn empty_blank_lines(text: Str) -> Text {
+  // The harm: no line is added or lost, and none with data is changed.
+  claim has_same_data(result.bytes.parts('\n'), text.bytes.parts('\n'))
+
+  var emptied = ""
+  spec lines = text.bytes.parts('\n')
+  for at, line in text.split('\n') {
+    invariant at <= lines.size and _rest.remaining() == lines[at..]
+    invariant if at == 0 {
+      emptied == ""
+    } else {
+      has_same_data(emptied.bytes.parts('\n'), lines[..at])
+    }
+
+    kept = empty_if_blank(line, at == 0)
+    proof parts_join(emptied.bytes, '\n', kept.bytes)
+    if at > 0 { emptied.push('\n') }
+    emptied.add(kept)
+  }
+
+  emptied
+}
+
+// The line may end with the CR of a CRLF, and the first may start with a byte-order mark.
+fn empty_if_blank(line: Str, is_first: Bool) -> Str {
+  claim keeps_data(result, line)
+
+  content = line.trim_suffix("\r")
+  typed = if is_first { content.trim_prefix("\u{feff}") } else { content }
+  if not typed.chars.all(c => c is ' ' | '\t' or is_no_break_space(c)) { return line }
+
+  spec mark = content[..content.size - typed.size]
+  prove content == mark + typed and line == content + line[content.size..]
+  proof utf8_chars_join(mark, typed)
+  proof utf8_chars_join(content, line[content.size..])
+  prove every c in utf8_chars(typed) { c is 0x20 | 0x09 | 0xa0 | 0x202f } by {
+    prove typed.char_list().map(char => Int(u32(char))) == utf8_chars(typed)
+  }
+
+  prove every c in utf8_chars(mark) { c == 0xfeff }
+  prove every c in utf8_chars(line[content.size..]) { c == 0x0d }
+  line[content.size..]
+}
+
+fn is_no_break_space(c: Char) -> Bool { c is '\u{a0}' | '\u{202f}' }
 
 // A quote that runs past its line often spoils the CSV further on, so that its cell is never read.
 // The quote is the mistake to report.
