@@ -916,6 +916,34 @@ test "a line that looks blank is passed over in any file, and still counts" with
   })
 }
 
+test "a pasted band, method or pressure is read as it looks" with scenarios {
+  jars = "fruit,pack,size,count\npeaches,hot,pint,4\npears,hot,pint,3\nplums,raw,pint,2\n"
+  table = noted_header
+    + "peaches,hot,pint,water-bath,0\u{2013}1000 ft,20,,,\n"
+    + "peaches,hot,pint,wa\u{ad}ter-bath,1001\u{2013}3000\u{a0}ft,25,,,\n"
+    + "pears,hot,pint,dial\u{2013}gauge,up\u{a0}to\u{a0}3000\u{a0}ft,10,,11\u{a0}psi,\n"
+    + "plums,raw,pint,dial-gauge,0-\u{200b}3000 ft,10,,11 psi,\n"
+  canners =
+    "canner,method,size,count\ntall cooker,dial-gauge,pint,10\nbig pot,water\u{a0}bath,pint,9\n"
+  stdout = """
+    9 jars in 2 loads, 0 refused.
+    Times and pressures are already adjusted for 2500 ft.
+    tall cooker: 5 jars in 1 load, 10 minutes of processing.
+    big pot: 4 jars in 1 load, 25 minutes of processing.
+
+    Load 1, in tall cooker: dial-gauge at 11 psi for 10 minutes
+      3 x pint, pears, hot pack
+      2 x pint, plums, raw pack
+
+    Load 2, in big pot: water-bath for 25 minutes
+      4 x pint, peaches, hot pack
+
+    """
+  with_files(jars, table, canners, () => {
+    expect run_command(with_canners) == CommandResult { stdout }
+  })
+}
+
 // The rest compares the whole command, from the files' text to the printed plan, with a plain
 // reading of the rules. The model calls none of the program's code, and has so few values that
 // rows and jars often match, overlap and disagree.
