@@ -1,3 +1,4 @@
+import unicode
 import ./altitude { Altitude }
 import ./jars { Kind }
 
@@ -122,4 +123,83 @@ test "each amount is a good pressure in just one unit, which is kept" {
   expect read("{header}{row} {good.symbol}", "t.csv")[0].pressure?.unit == good
   expect mistake("{row} {bad.symbol}")
     .contains(" must be in {good.symbol}, not \"{amount} {bad.symbol}\": ")
+}
+
+table Hidden  | typed: Str {
+  soft_hyphen | "\u{ad}"
+  zero_width  | "\u{200b}"
+  word_joiner | "\u{2060}"
+  order_mark  | "\u{feff}"
+  selector    | "\u{e0100}"
+}
+
+// What pasting does at one place in a cell. `space` is used in place of a space.
+data Paste { hidden: Hidden?, has_en_dash: Bool, space: Space }
+
+table Space | typed: Str {
+  plain     | " "
+  no_break  | "\u{a0}"
+  narrow    | "\u{202f}"
+}
+
+type Pastes = List<Paste> where 1 <= it.size <= 5
+
+fn pasted(plain: Str, pastes: [Paste]) -> Text {
+  var text = ""
+  for at in 0..=plain.size {
+    paste = pastes[at % pastes.size]
+    text.add(paste.hidden?.typed else "")
+    text.add(match plain[at..].first_bytes(1) {
+      " " => paste.space.typed
+      "-" if paste.has_en_dash => "\u{2013}"
+      other => other
+    })
+  }
+
+  text
+}
+
+fn outcome(row: Str) -> (List<Row>, sheet.Mistake?) {
+  rows = read(noted_header + row, "t.csv") catch e { return ([], e) }
+  (rows, none)
+}
+
+test "a pasted cell means what the plain one does, whether that's good, blank or a mistake" (
+  pastes: Pastes,
+) {
+  rows = [
+    ("water-bath", "0-3000 ft", ""),
+    (" Water Bath ", " -400 - -10 m ", " "),
+    ("dial-gauge", "up to 305 m", "11 psi"),
+    ("weighted gauge", "above 6000 ft", " 75.5 kPa "),
+    ("", "0-9 ft", ""),
+    ("waterbath", "0-9 ft", ""),
+    ("steam", "", ""),
+    ("steam", "1 001-3 000 ft", ""),
+    ("steam", "0-9 ft", "11 psi"),
+  ]
+    + ["", "+2 psi", "-5 psi", "11 kPa", "76 psi", "1 000 kPa"].map(
+      bad => ("dial-gauge", "0-9 ft", bad)
+    )
+
+  for (method, band, pressure) in rows {
+    cells = "{pasted(method, pastes)},{pasted(band, pastes)},20,,{pasted(pressure, pastes)}"
+    expect outcome("figs,raw,pint,{cells},")
+      == outcome("figs,raw,pint,{method},{band},20,,{pressure},")
+  }
+
+  blank = pasted("", pastes)
+  expect outcome(",,,{blank},{blank},,,{blank},only a note") == ([], none)
+}
+
+test "a band ignores just the characters that a name does" {
+  row = "figs,raw,pint,steam,0-3000 ft,20,,,"
+  plain = outcome(row)
+  for code in 0..=0x10_ffff {
+    c = Char.of(u32(code)) else continue
+    if code > 0x3000 and not unicode.is_default_ignorable(c) { continue }
+
+    is_ignored = sheet.read_name("3{c}000") == "3000"
+    expect (outcome(row.replace("3000", "3{c}000")) == plain) == is_ignored
+  }
 }
