@@ -31,6 +31,8 @@
     whose note is only digits, with or without a plus sign in front, or a pressure that's under 30
     and in kPa, or 30 or more and in psi.
 13. Blank lines change nothing but line numbers, and no line with data is passed over.
+14. A band, method or pressure that's pasted into a file, with no-break spaces, en dashes or the
+    invisible characters that names ignore, means exactly what it would if I'd typed it plainly.
 
 ## Other rules
 - Sizes may share a load. A jar takes 1/N of a canner that holds N of its size, and a load fits if
@@ -63,7 +65,8 @@
   lists every method that has a covering row, even one whose rows disagree.
 - A jar whose line names a canner that doesn't suit it gets the same reasons, and the last adds that
   the named canner isn't such a one.
-- A `canner` cell with nothing but invisible characters isn't blank. It's a mistake.
+- A `canner` cell with nothing but invisible characters isn't blank. It's a mistake. A band, method or
+  pressure like that is blank, and a message about a pasted one quotes it as if it were typed plainly.
 - If there are jars and all are refused, a plan with `--canners` says that the tables were searched
   for "your canners".
 - A canner whose counts are too large to combine exactly is a mistake, in `--holds` or at the line

@@ -76,6 +76,10 @@ doubled quotes. Lines may end in LF or CRLF.
 **Blank lines are passed over,** before the header or after it, but count in line numbers. A line of
 nothing but spaces, no-break spaces and tabs is blank.
 
+**A pasted band, method or pressure** means what it would if you'd typed it. In those cells, a
+no-break space is read as a space and an en dash as a hyphen, and the invisible characters that names
+ignore are ignored. Thousands separators are still mistakes.
+
 **Jars** have the columns `fruit`, `pack`, `size` and `count`, and may have `canner`. The file may
 list 1,000,000 jars in all, whether they'd be loaded or refused. More is a mistake, at the first line
 that passes the limit.
@@ -119,8 +123,9 @@ only tested. A *kind* of jar is one fruit, pack style and size.
 - No error in its CSV was passed over.
 - No cell or heading holds a line feed or a carriage return, so no line is part of another's cell.
 - A line is only taken for blank if it has no data, and no other line is changed before it's read.
-- No other CSV row is dropped, added or changed, except that spaces around cells are trimmed, and a
-  row with nothing but a note is passed over. No filled cell is in an unknown column.
+- No other CSV row is dropped, added or changed, except that a pasted band, method or pressure is
+  made plain, spaces around cells are trimmed, and a row with nothing but a note is then passed over.
+  No filled cell is in an unknown column.
 - Each kind of jar has the total that its lines give, and no line's jars go missing.
 - Each line's jars are for the canner that it names, or for none if that cell is blank. Every such
   name is one of your canners', so there's none without `--canners`.
@@ -166,8 +171,8 @@ that has no other mistake is accepted exactly if it lists that many or fewer.
 
 ## What's only tested
 The proofs stop at these:
-- What a cell's text means: which names count as the same, and how a method, an altitude, a band or
-  a pressure is spelled.
+- What a cell's text means: which names count as the same, how a method, an altitude, a band or a
+  pressure is spelled, and how a pasted one is made plain.
 - That good files and options always give a plan, and that every blank line is passed over.
 - Catching mistakes other than those above, and every message and line number.
 - Whether a refusal blames the tables or `--holds`, when both lack something.

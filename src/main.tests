@@ -944,6 +944,16 @@ test "a pasted band, method or pressure is read as it looks" with scenarios {
   })
 }
 
+test "pasted text is only made plain in a file's band, method or pressure" with scenarios {
+  table = noted_header + "star-plums,hot,pint,steam,0-3000 ft,20,,,\n"
+  with_files("fruit,pack,size,count\nstar\u{2013}plums,hot,pint,4\n", table, "", () => {
+    expect run_command(with_holds).stdout.ends_with("the tables don't cover this fruit\n")
+    expect run_command("{with_holds} --altitude 2500\u{a0}ft") == stopped(
+      "--altitude must be a whole number with a unit, such as 1200ft or 365m (see --help)"
+    )
+  })
+}
+
 // The rest compares the whole command, from the files' text to the printed plan, with a plain
 // reading of the rules. The model calls none of the program's code, and has so few values that
 // rows and jars often match, overlap and disagree.

@@ -4,29 +4,38 @@ part proofs/sheet
 import csv
 import unicode
 
+const en_dash = '\u{2013}'
+
 pub data Mistake { line: Int, message: Text }
 
-// One row of a file. Its cells are trimmed, and the blank ones are left out.
+// One row of a file. A pasted band, method or pressure is made plain, then the cells are trimmed,
+// and the blank ones are left out.
 pub type Line { pub readonly number: Int, cells: Map<Text, Text> }
 
-// No real text is too large for `trim`, but a proof's can be.
-spec fn trimmed(cell: Text) -> Text {
-  if cell.size <= Size.max_items() { unicode.trim(cell) } else { cell }
+spec fn tidied(column: Text, cell: Text) -> Text {
+  // No real text is too large for `trim`, but a proof's can be.
+  if cell.size > Size.max_items() { return cell }
+  if column is "altitude" | "method" | "pressure" { plain_text(cell) } else { unicode.trim(cell) }
 }
 
 // A row may be passed over only if it has nothing but a note.
 spec fn has_data(columns: [Text], row: [Text]) -> Bool {
-  any at in 0..min(columns.size, row.size) { columns[at] != "note" and trimmed(row[at]) != "" }
+  any at in 0..min(columns.size, row.size) {
+    columns[at] != "note" and tidied(columns[at], row[at]) != ""
+  }
 }
 
 // The line has each of the row's cells that isn't blank, under its own column, and nothing else.
 spec fn has_cells_of(line: Line, columns: [Text], row: [Text]) -> Bool {
   row.size == columns.size
     and (every at in 0..row.size {
-      trimmed(row[at]) == "" or line.cells.get(columns[at]) == trimmed(row[at])
+      tidied(columns[at], row[at]) == ""
+        or line.cells.get(columns[at]) == tidied(columns[at], row[at])
     })
     and every column, cell in line.cells {
-      cell != "" and any at in 0..row.size { columns[at] == column and trimmed(row[at]) == cell }
+      cell != "" and any at in 0..row.size {
+        columns[at] == column and tidied(columns[at], row[at]) == cell
+      }
     }
 }
 
@@ -241,7 +250,12 @@ fn read_line(number: Int, columns: [Text], row: [Text]) -> Line {
   for at, name in columns {
     invariant has_cells_of(line, columns[..at], row[..at])
 
-    cell = unicode.trim(row[at])
+    cell: Text = if name is "altitude" | "method" | "pressure" {
+      plain_text(row[at])
+    } else {
+      unicode.trim(row[at])
+    }
+
     if cell.is_empty() { continue }
     if name.is_empty() {
       fail line.mistake("\"{cell}\" is in a column that has no name")
@@ -251,6 +265,24 @@ fn read_line(number: Int, columns: [Text], row: [Text]) -> Line {
   }
 
   line
+}
+
+// Returns a pasted cell as it would have been typed. It's trimmed last, since an invisible
+// character can come before a space, and a cell with nothing else has to be blank.
+fn plain_text(pasted: Str) -> Text {
+  // The claims of `read` apply this to any cell, so it has to return.
+  claim never panics
+  claim terminates
+
+  var text = ""
+  for c in pasted.chars {
+    invariant text.size + _rest.size <= pasted.size
+
+    if is_invisible(c) { continue }
+    text.push_char(if is_no_break_space(c) { ' ' } else if c == en_dash { '-' } else { c })
+  }
+
+  unicode.trim(text)
 }
 
 pub fn Line.mistake(self, message: Str) -> Mistake { Mistake { line: @number, message } }

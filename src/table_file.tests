@@ -203,3 +203,11 @@ test "a band ignores just the characters that a name does" {
     expect (outcome(row.replace("3000", "3{c}000")) == plain) == is_ignored
   }
 }
+
+test "a thousands separator, or a dash that isn't an en dash, is still a mistake" {
+  band = each(
+    "0-3{each(" ", "\u{a0}", "\u{202f}", "\u{2009}", ".")}000 ft",
+    "0{each("\u{ad}", "\u{2011}", "\u{2014}", "\u{2212}")}3000 ft",
+  )
+  expect mistake("figs,raw,pint,steam,{band},20,,").starts_with("2: altitude must be like")
+}
