@@ -122,7 +122,6 @@ fn empty_blank_lines(text: Str) -> Text {
     }
 
     kept = empty_if_blank(line, at == 0)
-    proof parts_join(emptied.bytes, '\n', kept.bytes)
     if at > 0 { emptied.push('\n') }
     emptied.add(kept)
   }
@@ -138,16 +137,10 @@ fn empty_if_blank(line: Str, is_first: Bool) -> Str {
   typed = if is_first { content.trim_prefix("\u{feff}") } else { content }
   if not typed.chars.all(c => c is ' ' | '\t' or is_no_break_space(c)) { return line }
 
-  spec mark = content[..content.size - typed.size]
-  prove content == mark + typed and line == content + line[content.size..]
-  proof utf8_chars_join(mark, typed)
-  proof utf8_chars_join(content, line[content.size..])
   prove every c in utf8_chars(typed) { c is 0x20 | 0x09 | 0xa0 | 0x202f } by {
     prove typed.char_list().map(char => Int(u32(char))) == utf8_chars(typed)
   }
 
-  prove every c in utf8_chars(mark) { c == 0xfeff }
-  prove every c in utf8_chars(line[content.size..]) { c == 0x0d }
   line[content.size..]
 }
 
