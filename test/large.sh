@@ -98,6 +98,14 @@ awk '
   }
 ' out
 
+# The same lines with a blank one after each, and every band and method pasted, give the same plan.
+awk '{ print; print " \t\302\240" }' picked.csv > spaced.csv
+awk '{
+  gsub("-", "\342\200\223"); gsub(" ", "\302\240"); sub("water", "wa\302\255ter"); print
+}' tables.csv > pasted.csv
+"$PROGRAM" spaced.csv --table pasted.csv --altitude 2500ft --canners pots.csv > again
+cmp out again
+
 # The first file was at the limit, so one jar more is a mistake.
 echo "f1,hot,pint,1" >> jars.csv
 code=0
