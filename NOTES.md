@@ -1,11 +1,5 @@
 # Notes
 
-## Open question
-- What should happen to jars whose line names a canner that doesn't suit them? The ticket doesn't
-  say. They can't be loaded there (rules 1 and 4) or anywhere else (rule 11), so they're refused and
-  the rest of the day is planned. The reason names that canner, though nothing else in a plan marks
-  the jars that I placed. The other choice is to stop the run, as for a mistake.
-
 ## Rules that must always hold
 1. No jar gets a guessed setting. Its method, time and pressure come from a table row for its fruit,
    pack style and size, at my altitude.

@@ -63,7 +63,8 @@ A name that isn't in the canners file is a mistake, and so is any name without `
 ## The files
 All are CSV in UTF-8, with a header row, and may have a `note` column, which never changes a
 plan. Names of fruits, sizes and canners are your own, and have to match apart from case, spacing and
-invisible characters, such as the soft hyphens in pasted text.
+invisible characters, such as the soft hyphens in pasted text. A mark that sets the direction of
+text, such as U+200F, is a mistake in a name.
 
 **Check your spelling.** A misspelled or look-alike name, such as `peachs`, or `peaches` with a
 Cyrillic `а`, counts as a different name. A table row with such a name isn't used for your jars, and
@@ -71,7 +72,8 @@ isn't compared with the rows that are, so you won't be told if it asks for a lon
 
 **A row is one line.** A cell that holds a line feed or a carriage return is a mistake, even in a
 note or a heading, since stray quotes could otherwise hide a row. A quoted cell may hold commas and
-doubled quotes. Lines may end in LF or CRLF.
+doubled quotes. Lines may end in LF or CRLF. A file needn't end with a line break, so one that was
+cut short may be accepted. With `minutes` last, `20` cut to `2` is read as 2.
 
 **Blank lines are passed over,** before the header or after it, but count in line numbers. A line of
 nothing but spaces, no-break spaces and tabs is blank.

@@ -1,5 +1,8 @@
 # Reviews
 
+The owner has since decided the points below. Items 2, 9 and 12, and the blank lines of item 8, have
+been fixed. The rest stay as they are.
+
 ## 2027-01-06, at 5eac3df: no bug found
 What I tried, on the built program:
 - 4,000 generated days with `--canners`, with picked and blank canners, overlapping rows and band
