@@ -133,8 +133,8 @@ only tested. A *kind* of jar is one fruit, pack style and size.
   name is one of your canners', so there's none without `--canners`.
 - Each table line becomes one row, whose values come from its own cells. The row is for raw or hot
   pack, has a time, and has a pressure exactly if its method needs one.
-- No table row has a plus sign under `minutes` or `pressure`, or a note that's only a number.
-  Every pressure is under 30 and in psi, or 30 or more and in kPa.
+- No table row has a plus sign under `minutes` or `pressure`, or a note that's only digits, with or
+  without a plus sign in front. Every pressure is under 30 and in psi, or 30 or more and in kPa.
 - There's at least one canner. Each has one method, and just the sizes and counts that its lines
   give, with no size twice. They're in the order of their first lines.
 - The names of your jars and canners hold no line break, escape code or other control character.
