@@ -20,7 +20,8 @@ That prints [example/plan.txt](example/plan.txt), which includes:
 - `--altitude` needs its unit, `ft` or `m`, which needn't be the tables' unit.
 - `--holds SIZE=COUNT` says how many jars of one size fill the canner. Sizes can share a load: with
   the counts above, a quart takes 1/7 of it and a pint 1/9. Check that a mixed load goes on your rack.
-- `--table` can be repeated.
+- `--table` can be repeated. Rows may overlap or repeat, but if they give different settings for a
+  jar, it's refused. A larger jar's time, or a similar fruit's, is never used in place of a missing row.
 - `--method` uses only one method's rows. You need it if the tables give several for a jar.
 - `--canners FILE` plans the day across several canners, in place of `--holds` and `--method`.
 
