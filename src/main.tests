@@ -1,7 +1,7 @@
 // These tests run the real main on a simulated machine.
 import server/scenarios { CommandResult, run_command, write_file }
 
-const jars_text = "fruit,pack,size,count\nfigs,hot,pint,10\nplums,raw,quart,2\n"
+const figs_and_plums = "fruit,pack,size,count\nfigs,hot,pint,10\nplums,raw,quart,2\n"
 const header = "fruit,pack,size,method,altitude,minutes,add_minutes,pressure\n"
 
 const boiling = header
@@ -10,10 +10,10 @@ const boiling = header
   + "plums,raw,quart,water-bath,0-3000 ft,25,,\n"
 
 const pressing = header + "figs,hot,pint,dial-gauge,up to 4000 ft,8,,7 psi\n"
-const usual = "jars --table boiling --holds Pint=9 --holds quart=7"
+const usual = "jars.csv --table tables.csv --holds Pint=9 --holds quart=7"
 
-fn with_tool(scene: fn()) {
-  files: [(Str, [u8])] = [("jars", jars_text), ("boiling", boiling), ("pressing", pressing)]
+fn with_files(jars: Str, table: Str, canners: Str = "", scene: fn()) {
+  files: [(Str, [u8])] = [("jars.csv", jars), ("tables.csv", table), ("canners.csv", canners)]
   scenarios.run(main, autostart: false, files: files, scene)
 }
 
@@ -34,7 +34,7 @@ test "jars share a load when their times match after the adjustment" with scenar
       4 x pint, figs, hot pack
 
     """
-  with_tool(() => {
+  with_files(figs_and_plums, boiling, () => {
     expect run_command("{usual} --altitude 500m") == CommandResult { stdout }
     expect run_command("{usual} --altitude 500ft").stdout.starts_with("12 jars in 3 loads")
   })
@@ -55,15 +55,17 @@ test "a refusal makes the exit code 1, and the other jars are still planned" wit
       2 x quart, plums, raw pack: the tables don't cover these jars at 3001 ft
 
     """
-  with_tool(() => {
-    expect run_command("{usual} --table pressing --altitude 3001ft")
+  with_files(figs_and_plums, boiling, () => {
+    write_file("more.csv", pressing)
+    expect run_command("{usual} --table more.csv --altitude 3001ft")
       == CommandResult { exit_code: 1, stdout }
   })
 }
 
 test "--method chooses between two processes for one jar" with scenarios {
-  with_tool(() => {
-    both = "{usual} --table pressing --altitude 0ft"
+  with_files(figs_and_plums, boiling, () => {
+    write_file("more.csv", pressing)
+    both = "{usual} --table more.csv --altitude 0ft"
     expect run_command(both).stdout.contains("give water-bath and dial-gauge, so choose")
     expect run_command("{both} --method water-bath") == run_command("{usual} --altitude 0ft")
   })
@@ -71,7 +73,7 @@ test "--method chooses between two processes for one jar" with scenarios {
 
 test "the last --altitude counts, whether it's higher or lower" with scenarios {
   (first, last, minutes) = each(("0ft", "2000ft", 25), ("2000ft", "0ft", 20))
-  with_tool(() => {
+  with_files(figs_and_plums, boiling, () => {
     run = run_command("{usual} --altitude {first} --altitude {last}")
     expect run == run_command("{usual} --altitude {last}")
     expect run.stdout.contains("adjusted for {last.replace("ft", " ft")}.\n")
@@ -81,8 +83,9 @@ test "the last --altitude counts, whether it's higher or lower" with scenarios {
 
 test "the last --method counts" with scenarios {
   (first, last) = each(("water-bath", "dial-gauge"), ("dial-gauge", "water-bath"))
-  with_tool(() => {
-    both = "{usual} --table pressing --altitude 0ft"
+  with_files(figs_and_plums, boiling, () => {
+    write_file("more.csv", pressing)
+    both = "{usual} --table more.csv --altitude 0ft"
     run = run_command("{both} --method {first} --method {last}")
     expect run == run_command("{both} --method {last}")
     expect run.stdout.contains("Load 1: {last} ") and not run.stdout.contains(first)
@@ -99,40 +102,40 @@ test "a plan with no loads still shows the altitude and method that it used" wit
       1 x pint, pears, raw pack: the tables don't cover this fruit
 
     """
-  with_tool(() => {
-    write_file("jars", "fruit,pack,size,count\npears,raw,pint,1\n")
+  jars = "fruit,pack,size,count\npears,raw,pint,1\n"
+  with_files(jars, boiling, () => {
     expect run_command("{usual} --altitude 0ft --altitude 9m {options}")
       == CommandResult { exit_code: 1, stdout }
   })
 }
 
 test "tables that disagree are named by file and line" with scenarios {
-  with_tool(() => {
-    write_file("other", header + "plums,raw,quart,water-bath,0-1000 ft,20,,\n")
-    expect run_command("{usual} --table other --altitude 0ft").stdout
-      .contains("raw pack: the rows at boiling:4 and other:2 give different settings\n")
+  with_files(figs_and_plums, boiling, () => {
+    write_file("more.csv", header + "plums,raw,quart,water-bath,0-1000 ft,20,,\n")
+    expect run_command("{usual} --table more.csv --altitude 0ft").stdout
+      .contains("raw pack: the rows at tables.csv:4 and more.csv:2 give different settings\n")
   })
 }
 
 test "a no-break space doesn't hide a row that disagrees" with scenarios {
-  with_tool(() => {
-    write_file("jars", "fruit,pack,size,count\nstar plums,raw,quart,2\n")
+  jars = "fruit,pack,size,count\nstar plums,raw,quart,2\n"
+  with_files(jars, boiling, () => {
     write_file(
-      "other",
+      "more.csv",
       header
         + "star plums,raw,quart,steam,0-1000 ft,20,,\n"
         + "star\u{a0}plums,raw,quart,steam,0-1000 ft,30,,\n",
     )
-    expect run_command("{usual} --table other --altitude 0ft").stdout
-      .ends_with("raw pack: the rows at other:2 and other:3 give different settings\n")
+    expect run_command("{usual} --table more.csv --altitude 0ft").stdout
+      .ends_with("raw pack: the rows at more.csv:2 and more.csv:3 give different settings\n")
   })
 }
 
 test "a soft hyphen doesn't hide a row that asks for longer" with scenarios {
-  with_tool(() => {
-    write_file("other", header + "plu\u{ad}ms,raw,quart,water-bath,0-1000 ft,45,,\n")
-    expect run_command("{usual} --table other --altitude 0ft").stdout
-      .ends_with("raw pack: the rows at boiling:4 and other:2 give different settings\n")
+  with_files(figs_and_plums, boiling, () => {
+    write_file("more.csv", header + "plu\u{ad}ms,raw,quart,water-bath,0-1000 ft,45,,\n")
+    expect run_command("{usual} --table more.csv --altitude 0ft").stdout
+      .ends_with("raw pack: the rows at tables.csv:4 and more.csv:2 give different settings\n")
   })
 }
 
@@ -143,10 +146,9 @@ test "stray quotes don't hide a table row that asks for longer" with scenarios {
     figs,hot,pint,water-bath,0-1000 ft,45,headspace 1/2"
 
     """
-  with_tool(() => {
-    write_file("boiling", table)
+  with_files(figs_and_plums, table, () => {
     expect run_command("{usual} --altitude 0ft")
-      == stopped("boiling:2: a cell must stay on one line")
+      == stopped("tables.csv:2: a cell must stay on one line")
   })
 }
 
@@ -157,10 +159,9 @@ test "stray quotes don't hide a table row that has lost a cell" with scenarios {
     figs,hot,pint,0-1000 ft,45"
 
     """
-  with_tool(() => {
-    write_file("boiling", table)
+  with_files(figs_and_plums, table, () => {
     expect run_command("{usual} --altitude 500ft")
-      == stopped("boiling:2: a cell must stay on one line")
+      == stopped("tables.csv:2: a cell must stay on one line")
   })
 }
 
@@ -168,12 +169,12 @@ test "a line break in a note, a heading or an empty cell stops the run" with sce
   jars = "fruit,pack,size,count,note\nfigs,hot,pint,4,"
   rows = "fruit,pack,size,method,altitude,minutes,note\nplums,hot,pint,steam,0-1000 ft,20,\n"
   (file, line, text) = each(
-    ("jars", 2, jars + "\"\rplums,hot,pint,3,\"\n"),
-    ("jars", 4, jars + "\n\n,,,,\"from the orchard\nby the gate\"\nplums,hot,pint,3,\n"),
-    ("jars", 1, "fruit,pack,size,count,\"note\n\"\nfigs,hot,pint,4,ripe\n"),
-    ("boiling", 3, rows + "figs,hot,pint,water-bath,0-1000 ft,20,\"\n\"\n"),
+    ("jars.csv", 2, jars + "\"\rplums,hot,pint,3,\"\n"),
+    ("jars.csv", 4, jars + "\n\n,,,,\"from the orchard\nby the gate\"\nplums,hot,pint,3,\n"),
+    ("jars.csv", 1, "fruit,pack,size,count,\"note\n\"\nfigs,hot,pint,4,ripe\n"),
+    ("tables.csv", 3, rows + "figs,hot,pint,water-bath,0-1000 ft,20,\"\n\"\n"),
   )
-  with_tool(() => {
+  with_files(figs_and_plums, boiling, () => {
     write_file(file, text)
     expect run_command("{usual} --altitude 500ft")
       == stopped("{file}:{line}: a cell must stay on one line")
@@ -184,33 +185,34 @@ test "quotes on one line may hold commas and doubled quotes" with scenarios {
   jars = "fruit,pack,size,count,note\r\n"
     + "figs,hot,pint,10,\"cloves, ginger, mace, lemon, and 1/2\"\" headspace\"\r\n\r\n"
     + "plums,raw,quart,2,\r\n"
-  with_tool(() => {
+  with_files(figs_and_plums, boiling, () => {
     plain = run_command("{usual} --altitude 500ft")
-    write_file("jars", jars)
+    write_file("jars.csv", jars)
     expect run_command("{usual} --altitude 500ft") == CommandResult { stdout: plain.stdout }
   })
 }
 
 test "ditto marks under a fruit don't lose a line's jars" with scenarios {
-  with_tool(() => {
-    write_file("jars", jars_text + "\",raw,pint,2\n\",hot,pint,3\n")
-    expect run_command("{usual} --altitude 0ft") == stopped("jars:4: a cell must stay on one line")
+  jars = figs_and_plums + "\",raw,pint,2\n\",hot,pint,3\n"
+  with_files(jars, boiling, () => {
+    expect run_command("{usual} --altitude 0ft")
+      == stopped("jars.csv:4: a cell must stay on one line")
   })
 }
 
 test "a mistake in a file stops the run, even in a row that no jar needs" with scenarios {
-  with_tool(() => {
-    write_file("other", header + "pears,raw,quart,dial-gauge,0-1000 ft,20,,\n")
-    expect run_command("{usual} --altitude 0ft --table other")
-      == stopped("other:2: pressure is blank")
+  with_files(figs_and_plums, boiling, () => {
+    write_file("more.csv", header + "pears,raw,quart,dial-gauge,0-1000 ft,20,,\n")
+    expect run_command("{usual} --altitude 0ft --table more.csv")
+      == stopped("more.csv:2: pressure is blank")
     expect run_command("{usual} --altitude 0ft --table absent")
       == stopped("absent: no such file or folder")
 
-    write_file("jars", jars_text + "figs,hot,pint,\n")
-    expect run_command("{usual} --altitude 0ft") == stopped("jars:4: count is blank")
+    write_file("jars.csv", figs_and_plums + "figs,hot,pint,\n")
+    expect run_command("{usual} --altitude 0ft") == stopped("jars.csv:4: count is blank")
 
-    write_file("jars", jars_text + ",hot,pint,4\n")
-    expect run_command("{usual} --altitude 0ft") == stopped("jars:4: fruit is blank")
+    write_file("jars.csv", figs_and_plums + ",hot,pint,4\n")
+    expect run_command("{usual} --altitude 0ft") == stopped("jars.csv:4: fruit is blank")
   })
 }
 
@@ -226,33 +228,33 @@ test "a million jars are planned, loaded and refused together, and no more" with
       1 x pint, pears, hot pack: the tables don't cover this fruit
 
     """
-  command = "jars --table boiling --altitude 500ft --holds pint=2000000"
-  with_tool(() => {
-    write_file("jars", "fruit,pack,size,count\nfigs,hot,pint,999999\npears,hot,pint,1\n")
+  command = "jars.csv --table tables.csv --altitude 500ft --holds pint=2000000"
+  jars = "fruit,pack,size,count\nfigs,hot,pint,999999\npears,hot,pint,1\n"
+  with_files(jars, boiling, () => {
     expect run_command(command) == CommandResult { exit_code: 1, stdout }
 
     write_file(
-      "jars",
+      "jars.csv",
       "fruit,pack,size,count\nfigs,hot,pint,600000\npears,hot,pint,400000\n"
         + "plums,hot,pint,1\nfigs,hot,pint,5\n",
     )
     expect run_command(command)
-      == stopped("jars:4: a file can't list more than 1,000,000 jars in all")
+      == stopped("jars.csv:4: a file can't list more than 1,000,000 jars in all")
   })
 }
 
 test "a mistyped count stops the run before it can use up the memory" with scenarios {
-  with_tool(() => {
-    write_file("jars", jars_text + "figs,hot,pint,9000000000000\n")
+  jars = figs_and_plums + "figs,hot,pint,9000000000000\n"
+  with_files(jars, boiling, () => {
     expect run_command("{usual} --altitude 0ft")
-      == stopped("jars:4: a file can't list more than 1,000,000 jars in all")
+      == stopped("jars.csv:4: a file can't list more than 1,000,000 jars in all")
   })
 }
 
 test "a long message is printed whole" with scenarios {
   name = "n".repeat(250)
   column = "c".repeat(5000)
-  with_tool(() => {
+  with_files(figs_and_plums, boiling, () => {
     write_file(name, "{column}\n")
     expect run_command("{usual} --altitude 0ft --table {name}")
       == stopped("{name}:1: unknown column \"{column}\"")
@@ -260,14 +262,14 @@ test "a long message is printed whole" with scenarios {
 }
 
 test "a file that isn't UTF-8 stops the run, since two names could read as one" with scenarios {
-  with_tool(() => {
-    write_file("jars", concat([jars_text, "p", [u8(0xea)], "ches,hot,pint,1\n"]))
-    expect run_command("{usual} --altitude 0ft") == stopped("jars: it isn't UTF-8 text")
+  with_files(figs_and_plums, boiling, () => {
+    write_file("jars.csv", concat([figs_and_plums, "p", [u8(0xea)], "ches,hot,pint,1\n"]))
+    expect run_command("{usual} --altitude 0ft") == stopped("jars.csv: it isn't UTF-8 text")
   })
 }
 
 test "an escape code in a name stops the run, and isn't echoed" with scenarios {
-  with_tool(() => {
+  with_files(figs_and_plums, boiling, () => {
     expect run_command("{usual} --altitude 0ft --holds 'cup\u{1b}c=3'")
       == stopped("--holds needs a size's name, as in pint=9")
 
@@ -276,17 +278,17 @@ test "an escape code in a name stops the run, and isn't echoed" with scenarios {
       ("pack", "figs,a\u{1b}c,pint,1"),
       ("size", "figs,hot,a\u{1b}c,1"),
     )
-    write_file("jars", jars_text + line)
+    write_file("jars.csv", figs_and_plums + line)
     expect run_command("{usual} --altitude 0ft")
-      == stopped("jars:4: {column} must be a name on one line, not \"a\\x1bc\"")
+      == stopped("jars.csv:4: {column} must be a name on one line, not \"a\\x1bc\"")
   })
 }
 
 test "an escape code in a table's file name doesn't reach the plan" with scenarios {
-  with_tool(() => {
+  with_files(figs_and_plums, boiling, () => {
     write_file("a\u{1b}c", header + "plums,raw,quart,water-bath,0-1000 ft,20,,\n")
     expect run_command("{usual} --table 'a\u{1b}c' --altitude 0ft").stdout
-      .ends_with("the rows at boiling:4 and a\u{fffd}c:2 give different settings\n")
+      .ends_with("the rows at tables.csv:4 and a\u{fffd}c:2 give different settings\n")
   })
 }
 
@@ -314,17 +316,17 @@ test "a mistake in the options stops the run" with scenarios {
       "the counts in --holds are too large to combine exactly",
     ),
   )
-  with_tool(() => {
+  with_files(figs_and_plums, boiling, () => {
     expect run_command("{usual} --altitude {options}") == stopped(message)
   })
 }
 
 test "nothing is assumed about the altitude, the tables or the canner" with scenarios {
-  with_tool(() => {
+  with_files(figs_and_plums, boiling, () => {
     expect run_command(usual) == stopped("--altitude is needed (see --help)")
-    expect run_command("jars --altitude 0m --holds pint=9")
+    expect run_command("jars.csv --altitude 0m --holds pint=9")
       == stopped("--table is needed (see --help)")
-    expect run_command("jars --altitude 0m --table boiling")
+    expect run_command("jars.csv --altitude 0m --table tables.csv")
       == stopped("--holds is needed (see --help)")
   })
 }
@@ -357,11 +359,6 @@ const two_canners = """
   big pot,water-bath,pint,9
 
   """
-
-fn with_files(jars: Str, table: Str, canners: Str, scene: fn()) {
-  files: [(Str, [u8])] = [("jars.csv", jars), ("tables.csv", table), ("canners.csv", canners)]
-  scenarios.run(main, autostart: false, files: files, scene)
-}
 
 test "each kind of jar goes to the first canner that suits it" with scenarios {
   stdout = """
@@ -604,7 +601,7 @@ test "--canners is given once, and in place of --holds and --method" with scenar
 }
 
 test "the help shows --canners" with scenarios {
-  with_tool(() => {
+  with_files("", "", () => {
     expect run_command("--help").stdout.contains("\n  --canners FILE ")
   })
 }
@@ -795,7 +792,7 @@ test "without --canners, the canner column has to be blank" with scenarios {
       5 x pint, plums, raw pack
 
     """
-  with_files(jars + "\n", orchard, "", () => {
+  with_files(jars + "\n", orchard, () => {
     expect run_command(command) == CommandResult { stdout }
 
     write_file("jars.csv", jars + "big pot\n")
@@ -805,7 +802,7 @@ test "without --canners, the canner column has to be blank" with scenarios {
 }
 
 test "the help mentions the canner column" with scenarios {
-  with_tool(() => {
+  with_files("", "", () => {
     expect run_command("--help").stdout.contains("an optional canner column")
   })
 }
@@ -825,7 +822,7 @@ test "an adjustment isn't taken for the whole time or pressure" with scenarios {
       "pressure can't have a plus sign, as in \"+2 psi\": give the whole pressure at this altitude",
     ),
   )
-  with_files(four_peaches, noted_header + rows, "", () => {
+  with_files(four_peaches, noted_header + rows, () => {
     expect run_command(with_holds) == stopped("tables.csv:3: {message}")
     expect run_command(with_holds.replace("2500ft", "0ft")) == stopped("tables.csv:3: {message}")
   })
@@ -833,7 +830,7 @@ test "an adjustment isn't taken for the whole time or pressure" with scenarios {
 
 test "added minutes that were typed under note aren't lost" with scenarios {
   table = noted_header + "peaches,hot,pint,water-bath,0-3000 ft,20,,,5\n"
-  with_files(four_peaches, table, "", () => {
+  with_files(four_peaches, table, () => {
     expect run_command(with_holds) == stopped(
       "tables.csv:2: note can't be just a number, as in \"5\": "
         + "put added minutes under add_minutes, or add a word to the note"
@@ -862,7 +859,7 @@ test "a pressure in the wrong unit stops the run, even if no jar needs it" with 
       "3: a pressure of 30 or more must be in kPa, not \"30 psi\"",
     ),
   )
-  with_files(four_peaches, noted_header + rows, "", () => {
+  with_files(four_peaches, noted_header + rows, () => {
     expect run_command(with_holds) == stopped("tables.csv:{message}: check its number and unit")
   })
 }
@@ -888,7 +885,7 @@ test "a table that only comes close to those slips is planned" with scenarios {
       2 x pint, plums, raw pack
 
     """
-  with_files(jars, table, "", () => { expect run_command(with_holds) == CommandResult { stdout } })
+  with_files(jars, table, () => { expect run_command(with_holds) == CommandResult { stdout } })
 }
 
 test "a line that looks blank is passed over in any file, and still counts" with scenarios {
@@ -946,7 +943,7 @@ test "a pasted band, method or pressure is read as it looks" with scenarios {
 
 test "pasted text is only made plain in a file's band, method or pressure" with scenarios {
   table = noted_header + "star-plums,hot,pint,steam,0-3000 ft,20,,,\n"
-  with_files("fruit,pack,size,count\nstar\u{2013}plums,hot,pint,4\n", table, "", () => {
+  with_files("fruit,pack,size,count\nstar\u{2013}plums,hot,pint,4\n", table, () => {
     expect run_command(with_holds).stdout.ends_with("the tables don't cover this fruit\n")
     expect run_command("{with_holds} --altitude 2500\u{a0}ft") == stopped(
       "--altitude must be a whole number with a unit, such as 1200ft or 365m (see --help)"
@@ -976,10 +973,21 @@ table Way | method: Str  | pressure: Str {
 }
 
 data Sort { fruit: Fruit, pack: Pack, size: JarSize }
-data Process { sort: Sort, way: Way, is_longer: Bool, added: Level, bottom: Level, is_in_a: Bool }
+
+data Process {
+  sort: Sort,
+  way: Way,
+  is_longer: Bool,
+  added: Level,
+  bottom: Level,
+  is_in_first: Bool,
+}
+
 type Processes = List<Process> where it.size <= 16
 type Harvest = List<(Sort, Few)> where it.size <= 8
 type Outcome = loaded(Text) | refused(Text)
+
+const both_tables = "jars.csv --table tables.csv --table more.csv"
 
 fn Process.minutes(self) -> Int {
   if @is_longer { 11 } else { 10 }
@@ -1069,11 +1077,11 @@ fn read_plan(stdout: Str) -> Reading {
   reading
 }
 
-// Writes the tables a and b. Returns each row with its file and line.
+// Writes both tables. Returns each row with its file and line.
 fn write_tables(processes: [Process]) -> List<(Process, Text)> {
   var rows = List<(Process, Text)>()
-  for name in ["a", "b"] {
-    own = processes.filter(process => process.is_in_a == (name == "a"))
+  for name in ["tables.csv", "more.csv"] {
+    own = processes.filter(process => process.is_in_first == (name == "tables.csv"))
     write_file(name, header + own.map(process => process.csv_line()).join(""))
     for at, process in own { rows.push((process, "{name}:{at + 2}")) }
   }
@@ -1083,7 +1091,7 @@ fn write_tables(processes: [Process]) -> List<(Process, Text)> {
 
 fn write_jars(harvest: [(Sort, Few)]) {
   lines = harvest.map(((sort, count)) => "{count},{sort.size},{sort.pack},{sort.fruit}\n")
-  write_file("jars", "count,size,pack,fruit\n" + lines.join(""))
+  write_file("jars.csv", "count,size,pack,fruit\n" + lines.join(""))
 }
 
 fn check_against_model(harvest: [(Sort, Few)], processes: [Process], feet: Int, method: Str?) {
@@ -1104,9 +1112,7 @@ fn check_against_model(harvest: [(Sort, Few)], processes: [Process], feet: Int, 
 
   write_jars(harvest)
   choice = if method is some(name) { "--method {name}" } else { "" }
-  run = run_command(
-    "jars --table a --table b --holds pint=4 --holds quart=3 --altitude {feet}ft {choice}"
-  )
+  run = run_command("{both_tables} --holds pint=4 --holds quart=3 --altitude {feet}ft {choice}")
   expect (run.exit_code, run.stderr) == (if refused == 0 { 0 } else { 1 }, "")
 
   reading = read_plan(run.stdout)
@@ -1123,7 +1129,7 @@ test "the printed plan is what a plain reading of the files gives" (
   feet: Level,
   chosen: Way?,
 ) with scenarios {
-  with_tool(() => check_against_model(harvest, processes, feet, chosen?.method))
+  with_files("", "", () => check_against_model(harvest, processes, feet, chosen?.method))
 }
 
 test "two kinds of jar share a load only if their settings match in every way" with scenarios {
@@ -1133,7 +1139,7 @@ test "two kinds of jar share a load only if their settings match in every way" w
     is_longer: true,
     added: 0,
     bottom: 0,
-    is_in_a: true,
+    is_in_first: true,
   }
 
   plums = Process {
@@ -1142,16 +1148,18 @@ test "two kinds of jar share a load only if their settings match in every way" w
     is_longer: false,
     added: Level(each(0..=2)),
     bottom: 0,
-    is_in_a: false,
+    is_in_first: false,
   }
 
-  with_tool(
+  with_files(
+    "",
+    "",
     () => check_against_model(
       [(plums.sort, 4), (figs.sort, 5), (plums.sort, 1)],
       [figs, plums],
       1,
       none,
-    )
+    ),
   )
 }
 
@@ -1174,7 +1182,7 @@ fn write_canners(lines: [PotLine], ways: [Way; 3]) -> List<OwnPot> {
     text.add("{line.size},{line.count},{method},{line.pot}\n")
   }
 
-  write_file("canners", text)
+  write_file("canners.csv", text)
   canners.values()
 }
 
@@ -1183,7 +1191,7 @@ fn write_jar_lines(harvest: [JarLine]) {
     "{line.named?.name else ""},{line.count},{line.sort.size},{line.sort.pack},{line.sort.fruit}\n"
   })
 
-  write_file("jars", "canner,count,size,pack,fruit\n" + lines.join(""))
+  write_file("jars.csv", "canner,count,size,pack,fruit\n" + lines.join(""))
 }
 
 fn route(line: JarLine, rows: [(Process, Text)], feet: Int, canners: [OwnPot]) -> Routing {
@@ -1213,7 +1221,7 @@ fn route(line: JarLine, rows: [(Process, Text)], feet: Int, canners: [OwnPot]) -
 fn loads_alone(owned: OwnPot, share: [(Sort, Few)], feet: Int) -> List<Text> {
   write_jars(share)
   holds = owned.holds.map((size, count) => "--holds {size}={count}").join(" ")
-  run = run_command("jars --table a --table b --altitude {feet}ft --method {owned.method} {holds}")
+  run = run_command("{both_tables} --altitude {feet}ft --method {owned.method} {holds}")
   expect run.exit_code == 0
   run.stdout.split_text("\nLoad ")
     .list()[1..]
@@ -1284,15 +1292,15 @@ test "a plan across canners is what splitting the jars by hand gives" (
     is_longer: false,
     added: 0,
     bottom: feet,
-    is_in_a: false,
+    is_in_first: false,
   })
 
-  with_tool(() => {
+  with_files("", "", () => {
     rows = write_tables(processes + added)
     unnamed = harvest.map(((sort, count)) => JarLine { sort, count, named: none })
     expected = plan_by_hand(unnamed, rows, feet, write_canners(lines, ways))
     write_jars(harvest)
-    expect run_command("jars --table a --table b --altitude {feet}ft --canners canners") == expected
+    expect run_command("{both_tables} --altitude {feet}ft --canners canners.csv") == expected
   })
 }
 
@@ -1321,11 +1329,11 @@ test "a plan with picked canners is what splitting the jars by hand gives" (
       is_longer: false,
       added: 0,
       bottom: feet,
-      is_in_a: false,
+      is_in_first: false,
     })
   })
 
-  with_tool(() => {
+  with_files("", "", () => {
     rows = write_tables(processes + added)
     canners = write_canners(lines, ways)
     harvest = picked.map(line => JarLine {
@@ -1336,6 +1344,6 @@ test "a plan with picked canners is what splitting the jars by hand gives" (
 
     expected = plan_by_hand(harvest, rows, feet, canners)
     write_jar_lines(harvest)
-    expect run_command("jars --table a --table b --altitude {feet}ft --canners canners") == expected
+    expect run_command("{both_tables} --altitude {feet}ft --canners canners.csv") == expected
   })
 }
