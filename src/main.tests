@@ -17,6 +17,7 @@ pub const with_holds = "jars.csv --table tables.csv --altitude 2500ft --holds pi
 pub const with_canners = "jars.csv --table tables.csv --altitude 2500ft --canners canners.csv"
 
 // Jars.
+pub const four_peaches = "fruit,pack,size,count\npeaches,hot,pint,4\n"
 pub const figs_and_plums = "fruit,pack,size,count\nfigs,hot,pint,10\nplums,raw,quart,2\n"
 
 pub const figs_and_peaches = """

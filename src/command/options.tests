@@ -1,5 +1,5 @@
 // The options, their mistakes and the help.
-import server/scenarios { run_command, write_file }
+import server/scenarios { CommandResult, run_command, write_file }
 import ../main {
   boiling, figs_and_peaches, figs_and_plums, pressing, stopped, two_canners, two_methods, usual,
   with_canners, with_files,
@@ -62,6 +62,37 @@ test "the last --method counts" with scenarios {
     run = run_command("{both} --method {first} --method {last}")
     expect run == run_command("{both} --method {last}")
     expect run.stdout.contains("Load 1: {last} ") and not run.stdout.contains(first)
+  })
+}
+
+test "refusals go by the last --altitude and the last --method" with scenarios {
+  jars = """
+    fruit,pack,size,count
+    peaches,hot,pint,4
+    pears,hot,pint,3
+
+    """
+  table = """
+    fruit,pack,size,method,altitude,minutes,add_minutes,pressure
+    peaches,hot,pint,water-bath,0-1000 ft,20,,
+    peaches,hot,pint,dial-gauge,0-2000 ft,10,,6 psi
+    pears,hot,pint,dial-gauge,0-2000 ft,10,,6 psi
+
+    """
+  stdout = """
+    0 jars in 0 loads, 7 refused.
+    The tables were searched for water-bath at 1500 ft.
+
+    Refused, and not in any load:
+      4 x pint, peaches, hot pack: the tables have no water-bath process for these jars at 1500 ft
+      3 x pint, pears, hot pack: the tables have no water-bath process for these jars
+
+    """
+  options =
+    "--altitude 0ft --altitude 1500ft --method dial-gauge --method water-bath --holds pint=9"
+  with_files(jars, table, () => {
+    expect run_command("jars.csv --table tables.csv {options}")
+      == CommandResult { exit_code: 1, stdout }
   })
 }
 

@@ -1,8 +1,8 @@
 // Characters that can't be seen, in names and in settings.
 import server/scenarios { CommandResult, run_command, write_file }
 import ../main {
-  boiling, figs_and_plums, header, noted_header, stopped, usual, with_canners, with_files,
-  with_holds,
+  boiling, figs_and_plums, four_peaches, header, noted_header, stopped, usual, with_canners,
+  with_files, with_holds,
 }
 
 test "a no-break space doesn't hide a row that disagrees" with scenarios {
@@ -62,6 +62,14 @@ test "pasted text is only made plain in a file's band, method or pressure" with 
     expect run_command("{with_holds} --altitude 2500\u{a0}ft") == stopped(
       "--altitude must be a whole number with a unit, such as 1200ft or 365m (see --help)"
     )
+  })
+}
+
+test "a soft hyphen in the minutes is a mistake" with scenarios {
+  table = header + "peaches,hot,pint,water-bath,0-3000 ft,2\u{ad}5,,\n"
+  with_files(four_peaches, table, () => {
+    expect run_command(with_holds)
+      == stopped("tables.csv:2: minutes must be a whole number of minutes, not \"2\u{ad}5\"")
   })
 }
 

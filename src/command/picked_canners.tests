@@ -152,6 +152,47 @@ test "jars are refused if the canner that they name doesn't suit them" with scen
   })
 }
 
+test "one kind of jar can be loaded, and refused for several reasons" with scenarios {
+  jars = """
+    fruit,pack,size,count,canner
+    peaches,hot,quart,1,small pot
+    peaches,hot,quart,2,tall cooker
+    peaches,hot,quart,4,
+    peaches,hot,quart,8,small pot
+
+    """
+  table = """
+    fruit,pack,size,method,altitude,minutes,add_minutes,pressure
+    peaches,hot,quart,water-bath,1001-3000 ft,30,,
+    peaches,hot,quart,dial-gauge,2001-4000 ft,10,,7 psi
+    peaches,hot,quart,dial-gauge,2001-4000 ft,10,,8 psi
+
+    """
+  canners = """
+    canner,method,size,count
+    small pot,water-bath,pint,4
+    big pot,water-bath,quart,7
+    tall cooker,dial-gauge,quart,7
+
+    """
+  stdout = """
+    4 jars in 1 load, 11 refused.
+    Times and pressures are already adjusted for 2500 ft.
+    big pot: 4 jars in 1 load, 30 minutes of processing.
+
+    Load 1, in big pot: water-bath for 30 minutes
+      4 x quart, peaches, hot pack
+
+    Refused, and not in any load:
+      9 x quart, peaches, hot pack: these jars need a water-bath or dial-gauge canner that holds quart jars, and small pot isn't one
+      2 x quart, peaches, hot pack: the rows at tables.csv:3 and tables.csv:4 give different settings
+
+    """
+  with_files(jars, table, canners, () => {
+    expect run_command(with_canners) == CommandResult { exit_code: 1, stdout }
+  })
+}
+
 test "a name that isn't in the canners file stops the run" with scenarios {
   jars = """
     fruit,pack,size,count,canner

@@ -155,3 +155,18 @@ test "a mistyped count stops the run before it can use up the memory" with scena
       == stopped("jars.csv:4: a file can't list more than 1,000,000 jars in all")
   })
 }
+
+test "too many jars are reported ahead of a later line's mistake, or a table's" with scenarios {
+  jars = """
+    fruit,pack,size,count,canner
+    peaches,hot,pint,1000000,big pot
+    peaches,hot,pint,1,
+    peaches,hot,pint,1,kettle
+
+    """
+  table = header + "peaches,hot,pint,water-bath,0-3000 ft,+5,,\n"
+  with_files(jars, table, "canner,method,size,count\nbig pot,water-bath,pint,9\n", () => {
+    expect run_command(with_canners)
+      == stopped("jars.csv:3: a file can't list more than 1,000,000 jars in all")
+  })
+}

@@ -1,8 +1,8 @@
 // Slips in copying a table, which could give too short a time or too low a pressure.
 import server/scenarios { CommandResult, run_command }
-import ../main { noted_header, orchard, stopped, with_canners, with_files, with_holds }
-
-const four_peaches = "fruit,pack,size,count\npeaches,hot,pint,4\n"
+import ../main {
+  four_peaches, noted_header, orchard, stopped, with_canners, with_files, with_holds,
+}
 
 test "an adjustment isn't taken for the whole time or pressure" with scenarios {
   (rows, message) = each(
@@ -54,6 +54,16 @@ test "a pressure in the wrong unit stops the run, even if no jar needs it" with 
   )
   with_files(four_peaches, noted_header + rows, () => {
     expect run_command(with_holds) == stopped("tables.csv:{message}: check its number and unit")
+  })
+}
+
+test "a wrong unit is reported ahead of a number under note, as if typed plainly" with scenarios {
+  table = noted_header + "peaches,hot,pint,dial-gauge,0-3000 ft,10,,11.0\u{a0}KPA,5\n"
+  with_files(four_peaches, table, () => {
+    expect run_command(with_holds) == stopped(
+      "tables.csv:2: a pressure under 30 must be in psi, not \"11.0 KPA\": "
+        + "check its number and unit"
+    )
   })
 }
 
