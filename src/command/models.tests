@@ -6,6 +6,7 @@ import ../main { header, with_files }
 
 type Fruit = figs | plums
 type Pack = hot | raw
+type Pot = red | green | blue
 type Level = Int where 0 <= it <= 2
 type Few = Int where 1 <= it <= 9
 
@@ -34,7 +35,8 @@ data Process {
 }
 
 type Processes = List<Process> where it.size <= 16
-type Harvest = List<(Sort, Few)> where it.size <= 8
+data JarLine { sort: Sort, count: Few, named: Pot? = none }
+type Harvest = List<JarLine> where it.size <= 8
 type Outcome = loaded(Text) | refused(Text)
 
 const both_tables = "jars.csv --table tables.csv --table more.csv"
@@ -139,16 +141,24 @@ fn write_tables(processes: [Process]) -> List<(Process, Text)> {
   rows
 }
 
-fn write_jars(harvest: [(Sort, Few)]) {
-  lines = harvest.map(((sort, count)) => "{count},{sort.size},{sort.pack},{sort.fruit}\n")
-  write_file("jars.csv", "count,size,pack,fruit\n" + lines.join(""))
+// Without the column, the file doesn't say which canner a line names.
+fn write_jars(harvest: [JarLine], has_canner_column: Bool = false) {
+  var text = if has_canner_column { "canner," } else { "" }
+  text.add("count,size,pack,fruit\n")
+  for line in harvest {
+    if has_canner_column { text.add("{line.named?.name else ""},") }
+    text.add("{line.count},{line.sort.size},{line.sort.pack},{line.sort.fruit}\n")
+  }
+
+  write_file("jars.csv", text)
 }
 
-fn check_against_model(harvest: [(Sort, Few)], processes: [Process], feet: Int, method: Str?) {
+fn check_against_model(harvest: [JarLine], processes: [Process], feet: Int, method: Str?) {
   rows = write_tables(processes)
   var jars = Map<(Text, Outcome), Int>(), headings = List<Text>()
   var loaded = 0, refused = 0
-  for (sort, count) in harvest {
+  for line in harvest {
+    JarLine { sort, count, .. } = line
     outcome = outcome_for(sort, rows, feet, method)
     jars.get_or_insert(("{sort.size}, {sort.fruit}, {sort.pack} pack", outcome), 0) += count
     match outcome {
@@ -201,25 +211,19 @@ test "two kinds of jar share a load only if their settings match in every way" w
     is_in_first: false,
   }
 
-  with_files(
-    "",
-    "",
-    () => check_against_model(
-      [(plums.sort, 4), (figs.sort, 5), (plums.sort, 1)],
-      [figs, plums],
-      1,
-      none,
-    ),
-  )
+  harvest = [
+    JarLine { sort: plums.sort, count: 4 },
+    JarLine { sort: figs.sort, count: 5 },
+    JarLine { sort: plums.sort, count: 1 },
+  ]
+  with_files("", "", () => check_against_model(harvest, [figs, plums], 1, none))
 }
 
 // With --canners, the model does what the owner did by hand: it splits the jars among the canners,
 // plans each share with --holds and --method, and adds up the times.
-type Pot = red | green | blue
 data PotLine { pot: Pot, size: JarSize, count: Few }
 type PotLines = List<PotLine> where 1 <= it.size <= 8
 data OwnPot { pot: Pot, method: Text, holds: Map<JarSize, Few> }
-data JarLine { sort: Sort, count: Few, named: Pot? }
 type Routing = to(Pot) | refused(Text)
 
 fn write_canners(lines: [PotLine], ways: [Way; 3]) -> List<OwnPot> {
@@ -234,14 +238,6 @@ fn write_canners(lines: [PotLine], ways: [Way; 3]) -> List<OwnPot> {
 
   write_file("canners.csv", text)
   canners.values()
-}
-
-fn write_jar_lines(harvest: [JarLine]) {
-  lines = harvest.map(line => {
-    "{line.named?.name else ""},{line.count},{line.sort.size},{line.sort.pack},{line.sort.fruit}\n"
-  })
-
-  write_file("jars.csv", "canner,count,size,pack,fruit\n" + lines.join(""))
 }
 
 fn route(line: JarLine, rows: [(Process, Text)], feet: Int, canners: [OwnPot]) -> Routing {
@@ -268,7 +264,7 @@ fn route(line: JarLine, rows: [(Process, Text)], feet: Int, canners: [OwnPot]) -
 }
 
 // Each load's text, from its settings on.
-fn loads_alone(owned: OwnPot, share: [(Sort, Few)], feet: Int) -> List<Text> {
+fn loads_alone(owned: OwnPot, share: [JarLine], feet: Int) -> List<Text> {
   write_jars(share)
   holds = owned.holds.map((size, count) => "--holds {size}={count}").join(" ")
   run = run_command("{both_tables} --altitude {feet}ft --method {owned.method} {holds}")
@@ -290,12 +286,10 @@ fn plan_by_hand(
 ) -> CommandResult {
   var totals = "", loads = "", load_count = 0, loaded = 0
   for owned in canners {
-    share = harvest
-      .filter(line => route(line, rows, feet, canners) == :to(owned.pot))
-      .map(line => (line.sort, line.count))
+    share = harvest.filter(line => route(line, rows, feet, canners) == :to(owned.pot))
     if share.is_empty() { continue }
     own = loads_alone(owned, share, feet)
-    count = share.sum(line => line.1)
+    count = share.sum(line => line.count)
     totals.add("{owned.pot}: {count.with_noun("jar")} in {own.size.with_noun("load")}, ")
     totals.add("{own.sum(load => minutes_of(load)).with_commas()} minutes of processing.\n")
     loaded += count
@@ -326,6 +320,10 @@ fn plan_by_hand(
   CommandResult { exit_code: if refused == 0 { 0 } else { 1 }, stdout }
 }
 
+fn covering_row(sort: Sort, way: Way, feet: Level) -> Process {
+  Process { sort, way, is_longer: false, added: 0, bottom: feet, is_in_first: false }
+}
+
 test "a plan across canners is what splitting the jars by hand gives" (
   harvest: Harvest,
   processes: Processes,
@@ -335,65 +333,52 @@ test "a plan across canners is what splitting the jars by hand gives" (
   ways: [Way; 3],
 ) with scenarios {
   // These rows make it likely that several canners get a share.
-  for_jars = harvest.first_items(usual_ways.size).map(line => line.0)
-  added = List.filled_by(for_jars.size, at => Process {
-    sort: for_jars[at],
-    way: usual_ways[at],
-    is_longer: false,
-    added: 0,
-    bottom: feet,
-    is_in_first: false,
-  })
+  added = List.filled_by(
+    min(harvest.size, usual_ways.size),
+    at => covering_row(harvest[at].sort, usual_ways[at], feet),
+  )
 
   with_files("", "", () => {
     rows = write_tables(processes + added)
-    unnamed = harvest.map(((sort, count)) => JarLine { sort, count, named: none })
+    unnamed = harvest.map(line => JarLine { ..line, named: none })
     expected = plan_by_hand(unnamed, rows, feet, write_canners(lines, ways))
-    write_jars(harvest)
+    write_jars(unnamed)
     expect run_command("{both_tables} --altitude {feet}ft --canners canners.csv") == expected
   })
 }
 
-// So few kinds of jar that one is often on several lines.
-data PickedLine { fruit: Fruit, is_quart: Bool, count: Few, pick: Level? }
-type PickedLines = List<PickedLine> where it.size <= 10
+type LongHarvest = List<JarLine> where it.size <= 10
 type FewProcesses = List<Process> where it.size <= 4
 
-fn PickedLine.sort(self) -> Sort {
-  Sort { fruit: @fruit, pack: :hot, size: if @is_quart { :quart } else { :pint } }
+// Leaves just four kinds of jar, so that one is often on several lines.
+fn Sort.common(self) -> Sort {
+  Sort { fruit: @fruit, pack: :hot, size: if @size == :quart { :quart } else { :pint } }
 }
 
 test "a plan with picked canners is what splitting the jars by hand gives" (
-  picked: PickedLines,
+  drawn: LongHarvest,
   processes: FewProcesses,
   feet: Level,
   lines: PotLines,
   ways: [Way; 3],
 ) with scenarios {
   // Both methods cover the jars, apart from plums under pressure, so most have a choice of canner.
-  added = picked.flat_map(line => {
-    covered: List<Way> = if line.fruit == :figs { [:boil, :low] } else { [:boil] }
-    covered.map(way => Process {
-      sort: line.sort(),
-      way,
-      is_longer: false,
-      added: 0,
-      bottom: feet,
-      is_in_first: false,
-    })
+  added = drawn.flat_map(line => {
+    covered: List<Way> = if line.sort.fruit == :figs { [:boil, :low] } else { [:boil] }
+    covered.map(way => covering_row(line.sort.common(), way, feet))
   })
 
   with_files("", "", () => {
     rows = write_tables(processes + added)
     canners = write_canners(lines, ways)
-    harvest = picked.map(line => JarLine {
-      sort: line.sort(),
+    harvest = drawn.map(line => JarLine {
+      sort: line.sort.common(),
       count: line.count,
-      named: line.pick.map(at => canners[at % canners.size].pot),
+      named: line.named.map(pot => canners[Int(pot) % canners.size].pot),
     })
 
     expected = plan_by_hand(harvest, rows, feet, canners)
-    write_jar_lines(harvest)
+    write_jars(harvest, has_canner_column: true)
     expect run_command("{both_tables} --altitude {feet}ft --canners canners.csv") == expected
   })
 }
