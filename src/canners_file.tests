@@ -1,3 +1,5 @@
+import ./reader_helpers { mistake }
+
 const header = "canner,method,size,count\n"
 
 fn describe(text: Str) -> List<Text> {
@@ -5,11 +7,6 @@ fn describe(text: Str) -> List<Text> {
     counts = named.canner.holds.map((size, count) => "{size}={count}")
     "{named.name}: {named.method.label} {counts.join(" ")}"
   })
-}
-
-fn mistake(text: Str) -> Text {
-  _ = read(text) catch e { return "{e.line}: {e.message}" }
-  "no mistake"
 }
 
 test "canners are in the order of their first lines, and may share a method" {
@@ -42,7 +39,7 @@ test "a line that clashes with an earlier one for its canner is the mistake" {
       "the counts for big pot are too large to combine exactly",
     ),
   )
-  expect mistake("{header}big pot,water-bath,pint,9\nsteamer,steam,pint,8\n\n{line}")
+  expect mistake(() => read("{header}big pot,water-bath,pint,9\nsteamer,steam,pint,8\n\n{line}"))
     == "5: {message}"
 }
 
@@ -52,13 +49,13 @@ test "one canner's counts aren't combined with another's" {
 
 test "a file needs a canner" {
   text = each(header, header + "\n,,,\n", "canner,method,size,count,note\n,,,,none yet\n")
-  expect mistake(text) == "1: the file lists no canners"
+  expect mistake(() => read(text)) == "1: the file lists no canners"
 }
 
 test "mistakes in the header" {
-  expect mistake("") == "1: the header has no \"canner\" column"
-  expect mistake("canner,size,count\n") == "1: the header has no \"method\" column"
-  expect mistake("canner,method,size,count,lid\n") == "1: unknown column \"lid\""
+  expect mistake(() => read("")) == "1: the header has no \"canner\" column"
+  expect mistake(() => read("canner,size,count\n")) == "1: the header has no \"method\" column"
+  expect mistake(() => read("canner,method,size,count,lid\n")) == "1: unknown column \"lid\""
 }
 
 test "mistakes in a row" {
@@ -76,5 +73,5 @@ test "mistakes in a row" {
     ("a\u{1b}c,steam,pint,9", "canner must be a name on one line, not \"a\u{1b}c\""),
     ("\"big\npot\",steam,pint,9", "a cell must stay on one line"),
   )
-  expect mistake(header + line) == "2: {message}"
+  expect mistake(() => read(header + line)) == "2: {message}"
 }

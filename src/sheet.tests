@@ -1,3 +1,5 @@
+import ./reader_helpers { outcome, with_cell }
+
 test "a name can't hold anything that a terminal would act on" {
   (first, last) = each(
     (0x00, 0x1f),      // ASCII controls, such as backspace, line breaks and escape.
@@ -50,13 +52,9 @@ test "a name keeps all its words, in order" (first: Word, rest: List<Word>) {
 
 const jar_columns: [Str] = ["fruit", "pack", "size", "count"]
 
-fn with_note(cells: [Str], at: Int, note: Str) -> List<Text> {
-  (cells[..at] + [note] + cells[at..]).map(cell => "{cell}")
-}
-
 // Returns how many rows were read, or none if the file has a mistake.
 fn count_read(note_at: Int, rows: [List<Text>]) -> Int? {
-  header = with_note(jar_columns, note_at, "note")
+  header = with_cell(jar_columns, note_at, "note")
   text = header.join(",") + "\n" + rows.map(row => row.join(",")).join("\n")
   lines = read(text, jar_columns) catch _ { return none }
   lines.size
@@ -65,7 +63,7 @@ fn count_read(note_at: Int, rows: [List<Text>]) -> Int? {
 test "wherever two stray quotes join two rows, the run stops" {
   note_at = each(0..=4)
   note = each("", "ripe", "ripe, soft", "a, b, c, d, e")
-  plain = with_note(["figs", "raw", "pint", "1"], note_at, note)
+  plain = with_cell(["figs", "raw", "pint", "1"], note_at, note)
   for opens in 0..=4 {
     for closes in 0..=4 {
       for count in 2..=3 {
@@ -88,7 +86,7 @@ test "wherever two stray quotes join two rows, the run stops" {
 test "a real note has to be on one line too, in any column" {
   note_at = each(0..=4)
   note = each("for Ann\nand Bo", "for Ann,\nBo,\nCy,\nDi,\nand Ed", "ripe, soft\r\nred, small\n")
-  row = with_note(["figs", "raw", "pint", "1"], note_at, "\"{note}\"")
+  row = with_cell(["figs", "raw", "pint", "1"], note_at, "\"{note}\"")
   expect count_read(note_at, [row]) is none
   expect count_read(note_at, [row.map(cell => cell.lines().join(" "))]) == 1
 }
@@ -111,10 +109,9 @@ table Ending | typed: Str {
 // A line with no second cell is a blank line, or one that's too short.
 type Typed = List<(Cell, Cell?, Ending)> where it.size <= 5
 
-// Returns each row's line and cells, or else the line that has a mistake.
-fn outcome(body: Str) -> (List<(Int, Map<Text, Text>)>, Int?) {
-  lines = read("fruit,note\n{body}", ["fruit"]) catch e { return ([], e.line) }
-  (lines.map(line => (line.number, line.cells)), none)
+// Returns each row's line and cells, or else the mistake.
+fn reading(text: Str) -> (List<(Int, Map<Text, Text>)>, Mistake?) {
+  outcome(() => read(text, ["fruit"]).map(line => (line.number, line.cells)))
 }
 
 fn typed_lines(typed: [(Cell, Cell?, Ending)]) -> List<Text> {
@@ -126,13 +123,13 @@ fn typed_lines(typed: [(Cell, Cell?, Ending)]) -> List<Text> {
 
 fn check_line_by_line(typed: [(Cell, Cell?, Ending)]) {
   lines = typed_lines(typed)
+  (rows, mistake) = reading("fruit,note\n" + lines.join(""))
 
-  // Each line is read with blank lines in place of the others.
-  alone = List.filled_by(lines.size, at => outcome("\n".repeat(at) + lines[at]))
-  expect outcome(lines.join("")) == match alone.first_where(one => one.1 is not none) {
-    some(first_mistake) => first_mistake
-    none => (alone.flat_map(one => one.0), none)
-  }
+  // Each line is read with blank lines in place of the others. A quote that's left open then has a
+  // different message, so only the mistakes' lines are compared.
+  alone = List.filled_by(lines.size, at => reading("fruit,note\n" + "\n".repeat(at) + lines[at]))
+  expect mistake?.line == alone.filter_map(one => one.1?.line).first()
+  if mistake is none { expect rows == alone.flat_map(one => one.0) }
 }
 
 test "a file reads as its lines do, each by itself" (typed: Typed) { check_line_by_line(typed) }
@@ -160,12 +157,6 @@ type Spaces = List<Space> where it.size <= 4
 // A blank line, and how many of the file's other lines come before it.
 data Blank { after: u8, spaces: Spaces, ending: Ending }
 type Blanks = List<Blank> where it.size <= 6
-
-// Returns each row's line and cells, or else the mistake.
-fn reading(text: Str) -> (List<(Int, Map<Text, Text>)>, Mistake?) {
-  lines = read(text, ["fruit"]) catch e { return ([], e) }
-  (lines.map(line => (line.number, line.cells)), none)
-}
 
 test "blank lines change nothing but line numbers" (
   typed: Typed,
