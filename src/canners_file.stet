@@ -2,7 +2,8 @@
 import ./canner { Canner }
 import ./jars_file
 import ./kitchen { NamedCanner }
-import ./sheet { Line, Mistake, is_printable }
+import ./names { is_printable }
+import ./sheet { Line, Mistake }
 import ./table_file
 import ./tables { Method }
 

@@ -1,6 +1,7 @@
 // Reads the list of jars.
 import ./jars { Batch, Count, Kind, count_batched }
-import ./sheet { Line, is_printable }
+import ./names { is_printable }
+import ./sheet { Line }
 
 const columns: [Str] = ["fruit", "pack", "size", "count"]
 const optional: [Str] = ["canner"]

@@ -9,6 +9,7 @@ import ./canners_file
 import ./jars { Count, Jars }
 import ./jars_file
 import ./kitchen { Kitchen }
+import ./names { read_name }
 import ./planner
 import ./report
 import ./sheet
@@ -49,13 +50,13 @@ fn read_canner(holds: [(Text, Count)]) -> Canner {
   // The canner holds just the sizes that were given, and each with its own count.
   claim if succeeds {
     result.holds.size == holds.size and every given in holds {
-      sheet.read_name(given.0) is some(size) and result.holds.get(size) == given.1
+      read_name(given.0) is some(size) and result.holds.get(size) == given.1
     }
   }
 
   var pot = Canner()
   for (typed, count) in holds {
-    size = sheet.read_name(typed)
+    size = read_name(typed)
       else fail BadInput { message: "--holds needs a size's name, as in pint=9" }
     pot.add_size(size, count) catch e {
       fail BadInput {
@@ -121,9 +122,9 @@ fn make_plan(options: Options) -> planner.Plan {
 
   // The jars file's names are looked up among the canners that the plan is for, in the same order.
   claim before planner.plan(_, _, _, kitchen) {
-    last jars_file.read(_, names) returned _ and match kitchen {
-      :single(_, _) => names.size == 0
-      :named(canners) => names == canners.map(named => named.name)
+    last jars_file.read(_, known) returned _ and match kitchen {
+      :single(_, _) => known.size == 0
+      :named(canners) => known == canners.map(named => named.name)
     }
   }
 

@@ -1,6 +1,7 @@
 import unicode
 import ./altitude { Altitude }
 import ./jars { Kind }
+import ./names { read_name }
 import ./reader_helpers { mistake, outcome }
 
 const header = "fruit,pack,size,method,altitude,minutes,add_minutes,pressure\n"
@@ -196,7 +197,7 @@ test "a band ignores just the characters that a name does" {
     c = Char.of(u32(code)) else continue
     if code > 0x3000 and not unicode.is_default_ignorable(c) { continue }
 
-    is_ignored = sheet.read_name("3{c}000") == "3000"
+    is_ignored = read_name("3{c}000") == "3000"
     expect (outcome(() => read_noted(row.replace("3000", "3{c}000"))) == plain) == is_ignored
   }
 }
