@@ -3,11 +3,11 @@ import ./canner { Canner }
 import ./jars_file
 import ./kitchen { NamedCanner }
 import ./names { is_printable }
-import ./sheet { Line, Mistake }
+import ./sheet { Layout, Line, Mistake }
 import ./table_file
 import ./tables { Method }
 
-const columns: [Str] = ["canner", "method", "size", "count"]
+const layout = Layout { required: ["canner", "method", "size", "count"], made_plain: ["method"] }
 
 spec fn is_about(line: Line, named: NamedCanner) -> Bool { line.name_in("canner") == named.name }
 
@@ -58,7 +58,7 @@ spec fn count_sizes(canners: Map<Text, NamedCanner>) -> Int {
 
 pub fn read(text: Str) -> List<NamedCanner> {
   // A broken or empty file never passes.
-  claim if sheet.read(text, columns) fails _ { fails }
+  claim if sheet.read(text, layout) fails _ { fails }
   claim if succeeds { result.size > 0 }
 
   // Each canner has a name of its own, which is safe to print.
@@ -68,17 +68,17 @@ pub fn read(text: Str) -> List<NamedCanner> {
     }
   }
 
-  claim if succeeds and sheet.read(text, columns) returns lines {
+  claim if succeeds and sheet.read(text, layout) returns lines {
     are_canners_of(result, lines) and has_no_repeats(lines)
   }
 
   // The canners are in the order of their first lines.
-  claim if succeeds and sheet.read(text, columns) returns lines {
+  claim if succeeds and sheet.read(text, layout) returns lines {
     result.map(named => named.name) == names_by_first_line(lines)
   }
 
   var canners = Map<Text, NamedCanner>()
-  lines = sheet.read(text, columns)
+  lines = sheet.read(text, layout)
   for at, line in lines {
     invariant every done in lines[..at] { has_line(canners, done) }
     invariant has_no_repeats(lines[..at])

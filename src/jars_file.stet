@@ -1,10 +1,9 @@
 // Reads the list of jars.
 import ./jars { Batch, Count, Kind, count_batched }
 import ./names { is_printable }
-import ./sheet { Line }
+import ./sheet { Layout, Line }
 
-const columns: [Str] = ["fruit", "pack", "size", "count"]
-const optional: [Str] = ["canner"]
+const layout = Layout { required: ["fruit", "pack", "size", "count"], optional: ["canner"] }
 const max_jars = 1_000_000
 
 pub spec fn is_about(line: Line, kind: Kind) -> Bool {
@@ -77,15 +76,15 @@ spec fn is_sound(line: Line, canners: [Text]) -> Bool {
 // from the canners file, in order, and is empty if there's no such file.
 pub fn read(text: Str, canners: [Text] = []) -> List<Batch> {
   // A broken file never passes for one with no jars.
-  claim if sheet.read(text, columns, optional) fails _ { fails }
+  claim if sheet.read(text, layout) fails _ { fails }
 
   // There are as many jars of each kind as the file's lines give.
-  claim if succeeds and sheet.read(text, columns, optional) returns lines {
+  claim if succeeds and sheet.read(text, layout) returns lines {
     every kind: Kind { count_batched(kind, result) == count_listed(kind, lines) }
   }
 
   // Each line's jars are for the canner that it names, or for none if that cell is blank.
-  claim if succeeds and sheet.read(text, columns, optional) returns lines {
+  claim if succeeds and sheet.read(text, layout) returns lines {
     every kind: Kind {
       every name: Text? {
         count_batched_for(kind, name, result, canners) == count_listed_for(kind, name, lines)
@@ -94,7 +93,7 @@ pub fn read(text: Str, canners: [Text] = []) -> List<Batch> {
   }
 
   // The harm: a misspelled canner is never taken for a blank cell, or passed over.
-  claim if succeeds and sheet.read(text, columns, optional) returns lines {
+  claim if succeeds and sheet.read(text, layout) returns lines {
     every line in lines { has_known_canner(line, canners) }
   }
 
@@ -108,7 +107,7 @@ pub fn read(text: Str, canners: [Text] = []) -> List<Batch> {
   }
 
   // The harm: no line's jars go missing, whatever is in its other cells.
-  claim if succeeds and sheet.read(text, columns, optional) returns lines {
+  claim if succeeds and sheet.read(text, layout) returns lines {
     (every line in lines { line.number_in("count") is some(count) and count >= 1 })
       and result.sum(jars => jars.count) == lines.sum(line => line.number_in("count") else 0)
   }
@@ -116,12 +115,12 @@ pub fn read(text: Str, canners: [Text] = []) -> List<Batch> {
   claim if succeeds { result.sum(jars => jars.count) <= 1_000_000 }
 
   // If no line has a mistake of its own, the file is accepted exactly if it's within the limit.
-  claim if sheet.read(text, columns, optional) returns lines
+  claim if sheet.read(text, layout) returns lines
       and (every line in lines { is_sound(line, canners) }) {
     succeeds == (lines.sum(line => line.number_in("count") else 0) <= 1_000_000)
   }
 
-  lines = sheet.read(text, columns, optional)
+  lines = sheet.read(text, layout)
   var positions = Map<Text, Size>()
   for at, name in canners {
     invariant every known, position in positions { canners.get(position) == known }

@@ -10,8 +10,15 @@ import ./stray_quotes
 
 pub data Mistake { line: Int, message: Text }
 
-// One row of a file. A pasted band, method or pressure is made plain, then the cells are trimmed,
-// and the blank ones are left out.
+// The columns of one kind of file. Any file may have a "note" column too.
+pub data Layout {
+  required: [Str],
+  optional: [Str] = [],
+  made_plain: [Str] = [],  // The columns in which pasted text is read as if it were typed.
+}
+
+// One row of a file. Its cells are trimmed, or made plain where the layout says so, and the blank
+// ones are left out.
 pub type Line { pub readonly number: Int, cells: Map<Text, Text> }
 
 pub fn Line.mistake(self, message: Str) -> Mistake { Mistake { line: @number, message } }
@@ -38,28 +45,27 @@ pub spec fn Line.name_in(self, column: Str) -> Text? { read_name(try @cell(colum
 pub spec fn Line.number_in(self, column: Str) -> Int? { parsed_int(try @cell(column)) }
 
 // A column that isn't listed is a mistake, because a misspelled "add_minutes" that was passed over
-// would shorten every time in the file. Any file may have a "note" column.
-pub fn read(text: Str, required: [Str], optional: [Str] = []) -> List<Line> {
+// would shorten every time in the file.
+pub fn read(text: Str, layout: Layout) -> List<Line> {
   // `is_whole_sheet` says nothing of text that isn't CSV, so no error may be passed over.
   claim if succeeds {
     read_lines never failed and csv.named_reader never failed and csv.Reader.next never failed
   }
 
   claim if succeeds {
-    is_whole_sheet(result, empty_blank_lines(text))
-      and has_known_columns(result, required, optional)
+    is_whole_sheet(result, empty_blank_lines(text), layout) and has_known_columns(result, layout)
   }
 
   // The harm: no line is read as part of another line's cell.
   claim if succeeds { has_rows_of_one_line(empty_blank_lines(text)) }
 
   emptied = empty_blank_lines(text)
-  read_lines(emptied, required, optional) catch csv.ParseError(e) { fail explain(e, emptied) }
+  read_lines(emptied, layout) catch csv.ParseError(e) { fail explain(e, emptied) }
 }
 
-fn read_lines(text: Str, required: [Str], optional: [Str]) -> List<Line> {
+fn read_lines(text: Str, layout: Layout) -> List<Line> {
   claim if succeeds {
-    is_whole_sheet(result, text) and has_known_columns(result, required, optional)
+    is_whole_sheet(result, text, layout) and has_known_columns(result, layout)
   }
 
   claim if succeeds { has_rows_of_one_line(text) }
@@ -72,12 +78,12 @@ fn read_lines(text: Str, required: [Str], optional: [Str]) -> List<Line> {
   reader.rename_columns(name => normal_name(name))
   prove csv.are_nonempty_names_unique(reader.names)
   for name in reader.names {
-    if not (name is "" | "note" or required.has(name) or optional.has(name)) {
+    if not (name is "" | "note" or layout.required.has(name) or layout.optional.has(name)) {
       fail Mistake { line: reader.line, message: "unknown column \"{name}\"" }
     }
   }
 
-  for name in required {
+  for name in layout.required {
     if not reader.names.has(name) {
       fail Mistake { line: reader.line, message: "the header has no \"{name}\" column" }
     }
@@ -86,7 +92,7 @@ fn read_lines(text: Str, required: [Str], optional: [Str]) -> List<Line> {
   var lines = List<Line>()
   spec columns = reader.names
   prove every name in columns {
-    name == "" or name == "note" or required.has(name) or optional.has(name)
+    name == "" or name == "note" or layout.required.has(name) or layout.optional.has(name)
   }
 
   spec var seen = List<List<Text>>()
@@ -95,13 +101,13 @@ fn read_lines(text: Str, required: [Str], optional: [Str]) -> List<Line> {
 
     // The rows seen so far are the text's first rows. Each is among the lines, if it has data.
     invariant csv.has_same_cells(seen, body[..seen.size])
-    invariant are_lines_of(lines, columns, seen)
-    invariant has_known_columns(lines, required, optional)
+    invariant are_lines_of(lines, columns, seen, layout)
+    invariant has_known_columns(lines, layout)
     invariant every row in seen { is_one_line(row) }
 
     check_one_line(reader.line, reader.row)
-    line = read_line(reader.line, reader.names, reader.row)
-    proof one_more_row(lines, columns, seen, line, reader.row)
+    line = read_line(reader.line, reader.names, reader.row, layout)
+    proof one_more_row(lines, columns, seen, line, reader.row, layout)
     spec seen = seen + [reader.row]
     if line.cells.any((name, _) => name != "note") { lines.push(line) }
   }
@@ -115,15 +121,17 @@ fn read_lines(text: Str, required: [Str], optional: [Str]) -> List<Line> {
   lines
 }
 
-fn read_line(number: Int, columns: [Text], row: [Text]) -> Line {
+fn read_line(number: Int, columns: [Text], row: [Text], layout: Layout) -> Line {
   proved require row.size == columns.size and csv.are_nonempty_names_unique(columns)
-  claim if succeeds { has_cells_of(result, columns, row) and not result.has("") }
+  claim if succeeds {
+    has_cells_of(result, columns, row, layout) and not result.has("")
+  }
 
   var line = Line { number, cells: Map() }
   for at, name in columns {
-    invariant has_cells_of(line, columns[..at], row[..at])
+    invariant has_cells_of(line, columns[..at], row[..at], layout)
 
-    cell: Text = if name is "altitude" | "method" | "pressure" {
+    cell: Text = if layout.made_plain.has(name) {
       plain_text(row[at])
     } else {
       unicode.trim(row[at])
@@ -155,56 +163,56 @@ fn explain(error: csv.ParseError, text: Str) -> Mistake {
 
 // The rest defines the terms that the claims above use.
 
-spec fn tidied(column: Text, cell: Text) -> Text {
+spec fn tidied(column: Text, cell: Text, layout: Layout) -> Text {
   // No real text is too large for `trim`, but a proof's can be.
   if cell.size > Size.max_items() { return cell }
-  if column is "altitude" | "method" | "pressure" { plain_text(cell) } else { unicode.trim(cell) }
+  if layout.made_plain.has(column) { plain_text(cell) } else { unicode.trim(cell) }
 }
 
 // A row may be passed over only if it has nothing but a note.
-spec fn has_data(columns: [Text], row: [Text]) -> Bool {
+spec fn has_data(columns: [Text], row: [Text], layout: Layout) -> Bool {
   any at in 0..min(columns.size, row.size) {
-    columns[at] != "note" and tidied(columns[at], row[at]) != ""
+    columns[at] != "note" and tidied(columns[at], row[at], layout) != ""
   }
 }
 
 // The line has each of the row's cells that isn't blank, under its own column, and nothing else.
-spec fn has_cells_of(line: Line, columns: [Text], row: [Text]) -> Bool {
+spec fn has_cells_of(line: Line, columns: [Text], row: [Text], layout: Layout) -> Bool {
   row.size == columns.size
     and (every at in 0..row.size {
-      tidied(columns[at], row[at]) == ""
-        or line.cells.get(columns[at]) == tidied(columns[at], row[at])
+      tidied(columns[at], row[at], layout) == ""
+        or line.cells.get(columns[at]) == tidied(columns[at], row[at], layout)
     })
     and every column, cell in line.cells {
       cell != "" and any at in 0..row.size {
-        columns[at] == column and tidied(columns[at], row[at]) == cell
+        columns[at] == column and tidied(columns[at], row[at], layout) == cell
       }
     }
 }
 
-spec fn are_lines_of(lines: [Line], columns: [Text], rows: [List<Text>]) -> Bool {
-  kept = rows.filter(row => has_data(columns, row))
+spec fn are_lines_of(lines: [Line], columns: [Text], rows: [List<Text>], layout: Layout) -> Bool {
+  kept = rows.filter(row => has_data(columns, row, layout))
   lines.size == kept.size
-    and every at in 0..lines.size { has_cells_of(lines[at], columns, kept[at]) }
+    and every at in 0..lines.size { has_cells_of(lines[at], columns, kept[at], layout) }
 }
 
 // The lines are the rows under the header, in order. None is dropped, added or changed.
-spec fn is_whole_sheet(lines: [Line], text: Str) -> Bool {
+spec fn is_whole_sheet(lines: [Line], text: Str, layout: Layout) -> Bool {
   if csv.rows(text, ',') returns rows {
     if rows.size == 0 {
       lines.size == 0
     } else if column_names(rows[0]) returns columns {
-      are_lines_of(lines, columns, rows[1..])
+      are_lines_of(lines, columns, rows[1..], layout)
     }
   }
 }
 
 fn column_names(header: [Text]) -> List<Text> { header.map(name => normal_name(name)) }
 
-spec fn has_known_columns(lines: [Line], required: [Str], optional: [Str]) -> Bool {
+spec fn has_known_columns(lines: [Line], layout: Layout) -> Bool {
   every line in lines {
     every column, _ in line.cells {
-      column == "note" or required.has(column) or optional.has(column)
+      column == "note" or layout.required.has(column) or layout.optional.has(column)
     }
   }
 }

@@ -1,12 +1,14 @@
 import ./reader_helpers { outcome, with_cell }
 
 const jar_columns: [Str] = ["fruit", "pack", "size", "count"]
+const jar_layout = Layout { required: jar_columns }
+const fruit_layout = Layout { required: ["fruit"] }
 
 // Returns how many rows were read, or none if the file has a mistake.
 fn count_read(note_at: Int, rows: [List<Text>]) -> Int? {
   header = with_cell(jar_columns, note_at, "note")
   text = header.join(",") + "\n" + rows.map(row => row.join(",")).join("\n")
-  lines = read(text, jar_columns) catch _ { return none }
+  lines = read(text, jar_layout) catch _ { return none }
   lines.size
 }
 
@@ -61,7 +63,7 @@ type Typed = List<(Cell, Cell?, Ending)> where it.size <= 5
 
 // Returns each row's line and cells, or else the mistake.
 fn reading(text: Str) -> (List<(Int, Map<Text, Text>)>, Mistake?) {
-  outcome(() => read(text, ["fruit"]).map(line => (line.number, line.cells)))
+  outcome(() => read(text, fruit_layout).map(line => (line.number, line.cells)))
 }
 
 fn typed_lines(typed: [(Cell, Cell?, Ending)]) -> List<Text> {
@@ -159,7 +161,7 @@ test "a line break in any cell is reported at the line on which its quote opens"
         var cells = rows.map(given => given.map(text => "{text}"))
         cells[row][column] = cell
         text = "\u{feff}\n" + cells.map(line => line.join(",")).join("\r\n\n")
-        expect read(text, jar_columns) fails Mistake {
+        expect read(text, jar_layout) fails Mistake {
           line: 2 + 2 * row,
           message: "a cell must stay on one line",
         }
@@ -177,7 +179,7 @@ test "a mistake that no line break caused keeps its own message" {
     ("\"figs\"", "a row has a different number of cells than the header"),
   )
   text = "fruit,note\n{line}\n{each("", "figs,\"a\nb\"\n")}"
-  expect read(text, ["fruit"]) fails Mistake { line: 2, message }
+  expect read(text, fruit_layout) fails Mistake { line: 2, message }
 }
 
 test "a quote that's left open where the file ends holds no line break" {
@@ -185,5 +187,5 @@ test "a quote that's left open where the file ends holds no line break" {
     ("figs,\"a", "a quote isn't closed"),
     ("figs,,\"a", "a row has a different number of cells than the header"),
   )
-  expect read("fruit,note\n{line}", ["fruit"]) fails Mistake { line: 2, message }
+  expect read("fruit,note\n{line}", fruit_layout) fails Mistake { line: 2, message }
 }

@@ -1,15 +1,18 @@
 // Reads a process table.
 import ./altitude { Band }
 import ./jars_file
-import ./sheet { Line }
+import ./sheet { Layout, Line }
 import ./tables { Method, Pressure, PressureAmount, PressureUnit, Row }
 
-const required: [Str] = ["fruit", "pack", "size", "method", "altitude", "minutes"]
-const optional: [Str] = ["add_minutes", "pressure"]
+const layout = Layout {
+  required: ["fruit", "pack", "size", "method", "altitude", "minutes"],
+  optional: ["add_minutes", "pressure"],
+  made_plain: ["method", "altitude", "pressure"],
+}
 
 pub fn read(text: Str, file_name: Str) -> List<Row> {
   // A broken file never passes for one with no rows.
-  claim if sheet.read(text, required, optional) fails _ { fails }
+  claim if sheet.read(text, layout) fails _ { fails }
 
   // A row has a known pack style and a time, and it has a pressure exactly if its method needs one.
   // That pressure is in its unit's range.
@@ -18,21 +21,21 @@ pub fn read(text: Str, file_name: Str) -> List<Row> {
   }
 
   // Each line becomes one row, so none that disagrees with another can go unseen.
-  claim if succeeds and sheet.read(text, required, optional) returns lines {
+  claim if succeeds and sheet.read(text, layout) returns lines {
     result.size == lines.size and every at in 0..lines.size { is_copy_of(result[at], lines[at]) }
   }
 
   // The harm: no adjustment passes for the whole time or pressure, whichever jars the row is for.
-  claim if succeeds and sheet.read(text, required, optional) returns lines {
+  claim if succeeds and sheet.read(text, layout) returns lines {
     every line in lines { has_whole_settings(line) }
   }
 
   // The harm: no minutes are lost because they were typed under note.
-  claim if succeeds and sheet.read(text, required, optional) returns lines {
+  claim if succeeds and sheet.read(text, layout) returns lines {
     every line in lines { not has_minutes_in_note(line) }
   }
 
-  sheet.read(text, required, optional).map(line => read_row(line, file_name))
+  sheet.read(text, layout).map(line => read_row(line, file_name))
 }
 
 // Each of the row's values comes from its own cell. Only a blank adjustment has a default.

@@ -9,11 +9,13 @@ proof fn one_more_row(
   rows: [List<Text>],
   line: Line,
   row: List<Text>,
+  layout: Layout,
 ) {
-  require are_lines_of(lines, columns, rows), has_cells_of(line, columns, row)
+  require are_lines_of(lines, columns, rows, layout), has_cells_of(line, columns, row, layout)
   claim are_lines_of(
-    if has_data(columns, row) { lines + [line] } else { lines },
+    if has_data(columns, row, layout) { lines + [line] } else { lines },
     columns,
     rows + [row],
+    layout,
   )
 }
