@@ -1,10 +1,9 @@
 // Reads the list of canners.
 import ./canner { Canner }
-import ./jars_file
+import ./cells { read_count, read_method }
 import ./kitchen { NamedCanner }
 import ./names { is_printable }
 import ./sheet { Layout, Line, Mistake }
-import ./table_file
 import ./tables { Method }
 
 const layout = Layout { required: ["canner", "method", "size", "count"], made_plain: ["method"] }
@@ -120,9 +119,9 @@ fn add_line(edit canners: Map<Text, NamedCanner>, line: Line) {
   }
 
   name = line.name("canner")
-  method = table_file.read_method(line)
+  method = read_method(line)
   size = line.name("size")
-  count = jars_file.read_count(line)
+  count = read_count(line)
 
   edit named = canners.get_or_insert(name, NamedCanner { name, method, canner: Canner() })
   if named.method != method {

@@ -1,20 +1,11 @@
 // Reads the list of jars.
+import ./cells { is_about, read_count, read_kind }
 import ./jars { Batch, Count, Kind, count_batched }
 import ./names { is_printable }
 import ./sheet { Layout, Line }
 
 const layout = Layout { required: ["fruit", "pack", "size", "count"], optional: ["canner"] }
 const max_jars = 1_000_000
-
-pub spec fn is_about(line: Line, kind: Kind) -> Bool {
-  line.name_in("fruit") == kind.fruit
-    and line.name_in("size") == kind.size
-    and if line.name_in("pack") == "preheated" {
-      kind.pack == "hot"
-    } else {
-      line.name_in("pack") == kind.pack
-    }
-}
 
 spec fn count_listed(kind: Kind, lines: [Line]) -> Int {
   lines.sum(line => if is_about(line, kind) { line.number_in("count") else 0 } else { 0 })
@@ -179,16 +170,4 @@ fn read_pick(line: Line, positions: Map<Text, Size>) -> Size? {
 
   at = positions.get(name) else fail line.mistake("\"{name}\" isn't in the canners file")
   at
-}
-
-pub fn read_kind(line: Line) -> Kind {
-  claim if succeeds { is_about(line, result) }
-
-  fruit = line.name("fruit")
-  pack = line.name("pack")
-  Kind { fruit, pack: if pack == "preheated" { "hot" } else { pack }, size: line.name("size") }
-}
-
-pub fn read_count(line: Line) -> Count {
-  line.get("count", "a whole number, 1 or more", cell => Count.of(try cell.to_int()))
 }

@@ -1,6 +1,6 @@
 // Reads a process table.
 import ./altitude { Band }
-import ./jars_file
+import ./cells { is_about, read_kind, read_method }
 import ./sheet { Layout, Line }
 import ./tables { Method, Pressure, PressureAmount, PressureUnit, Row }
 
@@ -40,7 +40,7 @@ pub fn read(text: Str, file_name: Str) -> List<Row> {
 
 // Each of the row's values comes from its own cell. Only a blank adjustment has a default.
 spec fn is_copy_of(row: Row, line: Line) -> Bool {
-  jars_file.is_about(line, row.kind)
+  is_about(line, row.kind)
     and (line.cell("method") is some(method) and Method.read(method) == row.method)
     and (line.cell("altitude") is some(band) and Band.read(band) == row.band)
     and line.number_in("minutes") == Int(row.minutes)
@@ -83,7 +83,7 @@ fn read_row(line: Line, file_name: Str) -> Row {
   claim if succeeds { is_complete(result) and is_copy_of(result, line) }
   claim if succeeds { has_whole_settings(line) and not has_minutes_in_note(line) }
 
-  kind = jars_file.read_kind(line)
+  kind = read_kind(line)
   if kind.pack is not "raw" | "hot" {
     fail line.mistake("pack must be raw, hot or preheated, not \"{kind.pack}\"")
   }
@@ -101,10 +101,6 @@ fn read_row(line: Line, file_name: Str) -> Row {
   pressure = read_pressure(line, method)
   check_note(line)
   Row { kind, band, method, pressure, minutes, added_minutes, origin: "{file_name}:{line.number}" }
-}
-
-pub fn read_method(line: Line) -> Method {
-  line.get("method", tables.method_names, cell => Method.read(cell))
 }
 
 // Sources write an adjustment for altitude as "+5", which would read as a whole setting of 5.
