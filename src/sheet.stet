@@ -23,15 +23,25 @@ pub type Line { pub readonly number: Int, cells: Map<Text, Text> }
 
 pub fn Line.mistake(self, message: Str) -> Mistake { Mistake { line: @number, message } }
 
+// The mistake for a cell that doesn't hold what its column should.
+pub fn Line.misfit(self, column: Str, expected: Str, cell: Str) -> Mistake {
+  @mistake("{column} must be {expected}, not \"{cell}\"")
+}
+
 pub fn Line.has(self, column: Str) -> Bool { @cells.has(column) }
 
 // Returns none if the cell is blank.
 pub fn Line.find(self, column: Str) -> Str? { @cells.get(column) }
 
+// Returns a cell that mustn't be blank.
+pub fn Line.filled(self, column: Str) -> Str {
+  @find(column) else fail @mistake("{column} is blank")
+}
+
 // Reads a cell that mustn't be blank. `expected` tells the user what `parse` accepts.
 pub fn Line.get<T: Owned>(self, column: Str, expected: Str, parse: fn(Str) -> T?) -> T {
-  cell = @cells.get(column) else fail @mistake("{column} is blank")
-  parse(cell) else fail @mistake("{column} must be {expected}, not \"{cell}\"")
+  cell = @filled(column)
+  parse(cell) else fail @misfit(column, expected, cell)
 }
 
 pub fn Line.name(self, column: Str) -> Text {

@@ -10,14 +10,20 @@ const layout = Layout {
   made_plain: ["method", "altitude", "pressure"],
 }
 
+const whole_minutes = "a whole number of minutes"
+
 pub fn read(text: Str, file_name: Str) -> List<Row> {
   // A broken file never passes for one with no rows.
   claim if sheet.read(text, layout) fails _ { fails }
 
   // A row has a known pack style and a time, and it has a pressure exactly if its method needs one.
-  // That pressure is in its unit's range.
   claim if succeeds {
     every row in result { is_complete(row) }
+  }
+
+  // Every pressure is in its unit's range.
+  claim if succeeds {
+    every row in result { has_pressure_in_range(row) }
   }
 
   // Each line becomes one row, so none that disagrees with another can go unseen.
@@ -38,6 +44,108 @@ pub fn read(text: Str, file_name: Str) -> List<Row> {
   sheet.read(text, layout).map(line => read_row(line, file_name))
 }
 
+// The cells are read in this order, so a row with several mistakes is blamed for the first.
+fn read_row(line: Line, file_name: Str) -> Row {
+  claim if succeeds { is_complete(result) and is_copy_of(result, line) }
+  claim if succeeds { has_pressure_in_range(result) }
+  claim if succeeds { has_whole_settings(line) and not has_minutes_in_note(line) }
+
+  kind = read_kind(line)
+  if kind.pack is not "raw" | "hot" {
+    fail line.mistake("pack must be raw, hot or preheated, not \"{kind.pack}\"")
+  }
+
+  method = read_method(line)
+  band = read_band(line)
+  minutes = read_minutes(line)
+  added_minutes = read_added_minutes(line)
+  pressure = read_pressure(line, method)
+  check_note(line)
+  Row { kind, band, method, pressure, minutes, added_minutes, origin: "{file_name}:{line.number}" }
+}
+
+fn read_band(line: Line) -> Band {
+  expected = "like \"1001-3000 ft\", \"up to 305 m\" or \"above 6000 ft\""
+  line.get("altitude", expected, cell => Band.read(cell))
+}
+
+fn read_minutes(line: Line) -> u32 {
+  cell = whole_setting(line, "minutes", "give the time, and put what's added under add_minutes")
+  minutes = parse_minutes(cell) else fail line.misfit("minutes", whole_minutes, cell)
+  if minutes == 0 { fail line.mistake("minutes must be 1 or more") }
+  minutes
+}
+
+fn read_added_minutes(line: Line) -> u32 {
+  if not line.has("add_minutes") { return 0 }
+  line.get("add_minutes", whole_minutes, cell => parse_minutes(cell))
+}
+
+fn parse_minutes(text: Str) -> u32? { u32.of(try text.to_int()) }
+
+fn read_pressure(line: Line, method: Method) -> Pressure? {
+  if not method.uses_pressure {
+    if line.has("pressure") {
+      fail line.mistake("a {method.label} row can't have a pressure")
+    }
+
+    return none
+  }
+
+  cell = whole_setting(line, "pressure", "give the whole pressure at this altitude")
+  pressure =
+    parse_pressure(cell) else fail line.misfit("pressure", "like \"11 psi\" or \"76 kPa\"", cell)
+  if pressure.amount <= 0 { fail line.mistake("pressure must be more than 0") }
+
+  // Either the number or the unit could be the slip, so the unit is never changed to fit.
+  (unit, amounts) = unit_for(pressure.amount)
+  if pressure.unit != unit {
+    rule = "a pressure {amounts} must be in {unit.symbol}"
+    fail line.mistake("{rule}, not \"{cell}\": check its number and unit")
+  }
+
+  pressure
+}
+
+// Returns the only unit that the amount may be in, and that unit's range in words.
+fn unit_for(amount: PressureAmount) -> (PressureUnit, Str) {
+  if amount < 30 { (:psi, "under 30") } else { (:kpa, "of 30 or more") }
+}
+
+fn parse_pressure(text: Str) -> Pressure? {
+  lowered = text.lower_ascii()
+  for unit in PressureUnit.all {
+    if lowered.strip_suffix(unit.symbol.lower_ascii()) is some(number) {
+      return Pressure { amount: try PressureAmount.read(number.trim()), unit }
+    }
+  }
+
+  none
+}
+
+// Returns a cell that has to give a whole setting. Sources write an adjustment for altitude as
+// "+5", which would read as a setting of 5.
+fn whole_setting(line: Line, column: Str, advice: Str) -> Str {
+  cell = line.filled(column)
+  if cell.has('+') {
+    fail line.mistake("{column} can't have a plus sign, as in \"{cell}\": {advice}")
+  }
+
+  cell
+}
+
+// With one comma too many, the minutes to add land under note.
+fn check_note(line: Line) {
+  note = line.find("note") else return
+  digits = note.trim_prefix("+")
+  if not digits.is_empty() and digits.bytes.all(c => c.is_digit()) {
+    advice = "put added minutes under add_minutes, or add a word to the note"
+    fail line.mistake("note can't be just a number, as in \"{note}\": {advice}")
+  }
+}
+
+// The rest defines the terms that the claims above use.
+
 // Each of the row's values comes from its own cell. Only a blank adjustment has a default.
 spec fn is_copy_of(row: Row, line: Line) -> Bool {
   is_about(line, row.kind)
@@ -57,11 +165,11 @@ spec fn is_complete(row: Row) -> Bool {
   row.kind.pack is "raw" | "hot"
     and row.minutes >= 1
     and (row.pressure is not none) == (row.method is :dial_gauge | :weighted_gauge)
-    and if row.pressure is some(pressure) { is_in_range(pressure) }
 }
 
 // The ranges don't overlap, so no number is accepted with both units.
-spec fn is_in_range(pressure: Pressure) -> Bool {
+spec fn has_pressure_in_range(row: Row) -> Bool {
+  pressure = row.pressure else return true
   match pressure.unit {
     :psi => 0.01 <= pressure.amount <= 29.99
     :kpa => pressure.amount >= 30
@@ -77,91 +185,4 @@ spec fn has_whole_settings(line: Line) -> Bool {
 // The note reads as a whole number, of any size, with no minus sign.
 spec fn has_minutes_in_note(line: Line) -> Bool {
   line.cell("note") is some(note) and parsed_int(note) is not none and not note.starts_with("-")
-}
-
-fn read_row(line: Line, file_name: Str) -> Row {
-  claim if succeeds { is_complete(result) and is_copy_of(result, line) }
-  claim if succeeds { has_whole_settings(line) and not has_minutes_in_note(line) }
-
-  kind = read_kind(line)
-  if kind.pack is not "raw" | "hot" {
-    fail line.mistake("pack must be raw, hot or preheated, not \"{kind.pack}\"")
-  }
-
-  method = read_method(line)
-  band = line.get(
-    "altitude",
-    "like \"1001-3000 ft\", \"up to 305 m\" or \"above 6000 ft\"",
-    cell => Band.read(cell),
-  )
-  check_no_plus(line, "minutes", "give the time, and put what's added under add_minutes")
-  minutes = read_minutes(line, "minutes")
-  if minutes == 0 { fail line.mistake("minutes must be 1 or more") }
-  added_minutes = if line.has("add_minutes") { read_minutes(line, "add_minutes") } else { 0 }
-  pressure = read_pressure(line, method)
-  check_note(line)
-  Row { kind, band, method, pressure, minutes, added_minutes, origin: "{file_name}:{line.number}" }
-}
-
-// Sources write an adjustment for altitude as "+5", which would read as a whole setting of 5.
-fn check_no_plus(line: Line, column: Str, advice: Str) {
-  if line.find(column) is some(cell) and cell.has('+') {
-    fail line.mistake("{column} can't have a plus sign, as in \"{cell}\": {advice}")
-  }
-}
-
-// With one comma too many, the minutes to add land under note.
-fn check_note(line: Line) {
-  note = line.find("note") else return
-  digits = note.trim_prefix("+")
-  if not digits.is_empty() and digits.bytes.all(c => c.is_digit()) {
-    advice = "put added minutes under add_minutes, or add a word to the note"
-    fail line.mistake("note can't be just a number, as in \"{note}\": {advice}")
-  }
-}
-
-fn read_minutes(line: Line, column: Str) -> u32 {
-  line.get(column, "a whole number of minutes", cell => u32.of(try cell.to_int()))
-}
-
-fn read_pressure(line: Line, method: Method) -> Pressure? {
-  if not method.uses_pressure {
-    if line.has("pressure") {
-      fail line.mistake("a {method.label} row can't have a pressure")
-    }
-
-    return none
-  }
-
-  check_no_plus(line, "pressure", "give the whole pressure at this altitude")
-  pressure = line.get("pressure", "like \"11 psi\" or \"76 kPa\"", cell => parse_pressure(cell))
-  if pressure.amount <= 0 { fail line.mistake("pressure must be more than 0") }
-  check_unit(line, pressure)
-  pressure
-}
-
-// Either the number or the unit could be the slip, so the unit is never changed to fit.
-fn check_unit(line: Line, pressure: Pressure) {
-  (amounts, unit) = if pressure.amount < 30 {
-    ("under 30", PressureUnit.psi)
-  } else {
-    ("of 30 or more", PressureUnit.kpa)
-  }
-
-  if pressure.unit != unit {
-    typed = line.find("pressure") else panic("the pressure was read from this cell")
-    rule = "a pressure {amounts} must be in {unit.symbol}"
-    fail line.mistake("{rule}, not \"{typed}\": check its number and unit")
-  }
-}
-
-fn parse_pressure(text: Str) -> Pressure? {
-  lowered = text.lower_ascii()
-  for unit in PressureUnit.all {
-    if lowered.strip_suffix(unit.symbol.lower_ascii()) is some(number) {
-      return Pressure { amount: try PressureAmount.read(number.trim()), unit }
-    }
-  }
-
-  none
 }
