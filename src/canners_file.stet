@@ -1,29 +1,29 @@
 // Reads the list of canners.
-import ./canner { Canner }
+import ./capacity { Capacity }
 import ./cells { read_count, read_method }
-import ./kitchen { NamedCanner }
+import ./kitchen { Canner }
 import ./names { is_printable }
 import ./sheet { Layout, Line, Mistake }
 import ./tables { Method }
 
 const layout = Layout { required: ["canner", "method", "size", "count"], made_plain: ["method"] }
 
-spec fn is_about(line: Line, named: NamedCanner) -> Bool { line.name_in("canner") == named.name }
+spec fn is_about(line: Line, canner: Canner) -> Bool { line.name_in("canner") == canner.name }
 
 // The canner has the line's method, and the line's count for its size.
-spec fn follows(named: NamedCanner, line: Line) -> Bool {
-  is_about(line, named)
-    and (line.cell("method") is some(method) and Method.read(method) == named.method)
+spec fn follows(canner: Canner, line: Line) -> Bool {
+  is_about(line, canner)
+    and (line.cell("method") is some(method) and Method.read(method) == canner.method)
     and line.name_in("size") is some(size)
-    and named.canner.holds.get(size) is some(count)
+    and canner.capacity.holds.get(size) is some(count)
     and line.number_in("count") == count
 }
 
 // Each line is followed, and there are as many sizes as lines. With no repeats, none is made up.
-spec fn are_canners_of(canners: [NamedCanner], lines: [Line]) -> Bool {
+spec fn are_canners_of(canners: [Canner], lines: [Line]) -> Bool {
   (every line in lines {
-    any named in canners { follows(named, line) }
-  }) and canners.sum(named => named.canner.holds.size) == lines.size
+    any canner in canners { follows(canner, line) }
+  }) and canners.sum(canner => canner.capacity.holds.size) == lines.size
 }
 
 spec fn repeats(line: Line, other: Line) -> Bool {
@@ -47,23 +47,25 @@ spec fn names_by_first_line(lines: [Line]) -> [Text] {
   }
 }
 
-spec fn has_line(canners: Map<Text, NamedCanner>, line: Line) -> Bool {
-  line.name_in("canner") is some(name) and canners.get(name) is some(named) and follows(named, line)
+spec fn has_line(canners: Map<Text, Canner>, line: Line) -> Bool {
+  line.name_in("canner") is some(name)
+    and canners.get(name) is some(canner)
+    and follows(canner, line)
 }
 
-spec fn count_sizes(canners: Map<Text, NamedCanner>) -> Int {
-  canners.values().sum(named => named.canner.holds.size)
+spec fn count_sizes(canners: Map<Text, Canner>) -> Int {
+  canners.values().sum(canner => canner.capacity.holds.size)
 }
 
-pub fn read(text: Str) -> List<NamedCanner> {
+pub fn read(text: Str) -> List<Canner> {
   // A broken or empty file never passes.
   claim if sheet.read(text, layout) fails _ { fails }
   claim if succeeds { result.size > 0 }
 
   // Each canner has a name of its own, which is safe to print.
   claim if succeeds {
-    every at, named in result {
-      is_printable(named.name) and every earlier in result[..at] { earlier.name != named.name }
+    every at, canner in result {
+      is_printable(canner.name) and every earlier in result[..at] { earlier.name != canner.name }
     }
   }
 
@@ -73,10 +75,10 @@ pub fn read(text: Str) -> List<NamedCanner> {
 
   // The canners are in the order of their first lines.
   claim if succeeds and sheet.read(text, layout) returns lines {
-    result.map(named => named.name) == names_by_first_line(lines)
+    result.map(canner => canner.name) == names_by_first_line(lines)
   }
 
-  var canners = Map<Text, NamedCanner>()
+  var canners = Map<Text, Canner>()
   lines = sheet.read(text, layout)
   for at, line in lines {
     invariant every done in lines[..at] { has_line(canners, done) }
@@ -94,10 +96,10 @@ pub fn read(text: Str) -> List<NamedCanner> {
   canners.values()
 }
 
-fn add_line(edit canners: Map<Text, NamedCanner>, line: Line) {
-  proved require every key, named in canners { named.name == key and is_printable(key) }
+fn add_line(edit canners: Map<Text, Canner>, line: Line) {
+  proved require every key, canner in canners { canner.name == key and is_printable(key) }
   claim if succeeds {
-    every key, named in canners { named.name == key and is_printable(key) }
+    every key, canner in canners { canner.name == key and is_printable(key) }
   }
 
   claim if succeeds { has_line(canners, line) }
@@ -123,12 +125,12 @@ fn add_line(edit canners: Map<Text, NamedCanner>, line: Line) {
   size = line.name("size")
   count = read_count(line)
 
-  edit named = canners.get_or_insert(name, NamedCanner { name, method, canner: Canner() })
-  if named.method != method {
-    fail line.mistake("{name} already has the method {named.method.label}")
+  edit canner = canners.get_or_insert(name, Canner { name, method, capacity: Capacity() })
+  if canner.method != method {
+    fail line.mistake("{name} already has the method {canner.method.label}")
   }
 
-  named.canner.add_size(size, count) catch e {
+  canner.capacity.add_size(size, count) catch e {
     fail line.mistake(match e {
       :repeated_size(_) => "{name} already has a count for {size} jars"
       :too_many_parts => "the counts for {name} are too large to combine exactly"

@@ -3,9 +3,9 @@ import ./reader_helpers { mistake }
 const header = "canner,method,size,count\n"
 
 fn describe(text: Str) -> List<Text> {
-  read(text).map(named => {
-    counts = named.canner.holds.map((size, count) => "{size}={count}")
-    "{named.name}: {named.method.label} {counts.join(" ")}"
+  read(text).map(canner => {
+    counts = canner.capacity.holds.map((size, count) => "{size}={count}")
+    "{canner.name}: {canner.method.label} {counts.join(" ")}"
   })
 }
 

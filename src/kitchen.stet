@@ -2,42 +2,42 @@
 //
 // A `pick` is the position of the canner that a jar's line names. Only named canners can be picked.
 import ./altitude { Altitude }
-import ./canner { Canner }
+import ./capacity { Capacity }
 import ./jars { Kind }
 import ./tables {
   Conditions, Gap, Method, Row, Settings, covers, explains, is_tested, needs_a_guess,
 }
 
 // A canner from the canners file.
-pub data NamedCanner { name: Text, method: Method, canner: Canner }
+pub data Canner { name: Text, method: Method, capacity: Capacity }
 
 // A canner is known by its position, which is 0 for a single one.
 pub type Kitchen =
-  | single(Canner, Method?)   // From --holds and --method.
-  | named(List<NamedCanner>)  // From --canners, with the preferred ones first.
+  | single(Capacity, Method?)  // From --holds and --method.
+  | named(List<Canner>)        // From --canners, with the preferred ones first.
 
 pub type Reason =
   | not_in_tables(Gap)
-  | not_in_canner
+  | size_not_in_holds                  // Only with --holds. The next two are only with --canners.
   | needs_canner(List<Method>)         // The methods that cover the jar.
   | unsuited_pick(Text, List<Method>)  // The picked canner's name, and those methods.
 
 // Jars may share a load only if they have the same destination.
-pub data Destination { canner: Size, settings: Settings }
+pub data Destination { canner_index: Size, settings: Settings }
 
 pub type Choice = loaded(Destination) | refused(Reason)
 
-pub fn Kitchen.canner(self, at: Size) -> read Canner? {
+pub fn Kitchen.capacity(self, at: Size) -> read Capacity? {
   match self {
-    :single(canner, _) => if at == 0 { canner } else { none }
-    :named(canners) => canners.get(at)?.canner
+    :single(capacity, _) => if at == 0 { capacity } else { none }
+    :named(canners) => canners.get(at)?.capacity
   }
 }
 
 pub fn Kitchen.names(self) -> List<Text> {
   match self {
     :single(_, _) => []
-    :named(canners) => canners.map(named => named.name)
+    :named(canners) => canners.map(canner => canner.name)
   }
 }
 
@@ -53,12 +53,12 @@ spec fn is_covered_by(method: Method, rows: [Row], kind: Kind, altitude: Altitud
   any row in rows { covers(row, kind, Conditions { altitude, method }) }
 }
 
-spec fn suits(named: NamedCanner, rows: [Row], kind: Kind, altitude: Altitude) -> Bool {
-  named.canner.holds.has(kind.size) and is_covered_by(named.method, rows, kind, altitude)
+spec fn suits(canner: Canner, rows: [Row], kind: Kind, altitude: Altitude) -> Bool {
+  canner.capacity.holds.has(kind.size) and is_covered_by(canner.method, rows, kind, altitude)
 }
 
 pub spec fn is_first_to_suit(
-  canners: [NamedCanner],
+  canners: [Canner],
   at: Int,
   rows: [Row],
   kind: Kind,
@@ -71,7 +71,7 @@ pub spec fn is_first_to_suit(
 
 // The canner suits the jar, and is the one that was picked or, with no pick, the first that does.
 pub spec fn is_meant_for(
-  canners: [NamedCanner],
+  canners: [Canner],
   at: Int,
   rows: [Row],
   kind: Kind,
@@ -101,9 +101,9 @@ pub spec fn Kitchen.has_cause(
   pick: Size?,
 ) -> Bool {
   match self {
-    :single(canner, method) => match reason {
+    :single(capacity, method) => match reason {
       :not_in_tables(gap) => is_real(gap, rows, kind, Conditions { altitude, method })
-      :not_in_canner => not canner.holds.has(kind.size)
+      :size_not_in_holds => not capacity.holds.has(kind.size)
       :needs_canner(_) | :unsuited_pick(_, _) => false
     }
     :named(canners) => match reason {
@@ -111,17 +111,18 @@ pub spec fn Kitchen.has_cause(
         is_meant_for(canners, at, rows, kind, altitude, pick)
           and is_real(gap, rows, kind, Conditions { altitude, method: canners[at].method })
       }
-      :not_in_tables(gap) => (every named in canners { not suits(named, rows, kind, altitude) })
+      :not_in_tables(gap) => (every canner in canners { not suits(canner, rows, kind, altitude) })
         and gap is :fruit | :pack | :size | :altitude(_)
         and is_real(gap, rows, kind, Conditions { altitude })
-      :needs_canner(methods) => (every named in canners { not suits(named, rows, kind, altitude) })
-        and are_covering(methods, rows, kind, altitude)
+      :needs_canner(methods) => (every canner in canners {
+        not suits(canner, rows, kind, altitude)
+      }) and are_covering(methods, rows, kind, altitude)
       :unsuited_pick(name, methods) => pick is some(at)
-        and canners.get(at) is some(named)
-        and named.name == name
-        and not suits(named, rows, kind, altitude)
+        and canners.get(at) is some(canner)
+        and canner.name == name
+        and not suits(canner, rows, kind, altitude)
         and are_covering(methods, rows, kind, altitude)
-      :not_in_canner => false
+      :size_not_in_holds => false
     }
   }
 }
@@ -130,23 +131,8 @@ spec fn is_real(gap: Gap, rows: [Row], kind: Kind, conditions: Conditions) -> Bo
   needs_a_guess(rows, kind, conditions) and explains(gap, rows, kind, conditions)
 }
 
-// The canner is the one for this jar, and the settings are what the tables give for it there.
-pub spec fn Kitchen.sends(
-  self,
-  to: Destination,
-  rows: [Row],
-  kind: Kind,
-  altitude: Altitude,
-  pick: Size?,
-) -> Bool {
-  is_tested(rows, kind, @conditions(to.canner, altitude), to.settings) and match self {
-    :single(canner, _) => to.canner == 0 and canner.holds.has(kind.size)
-    :named(canners) => is_meant_for(canners, to.canner, rows, kind, altitude, pick)
-  }
-}
-
-// The canner is the one for this jar, and its rows agree about it.
-pub spec fn Kitchen.takes(
+// This is the only canner that the jar may go in.
+spec fn Kitchen.is_canner_for(
   self,
   at: Int,
   rows: [Row],
@@ -154,10 +140,36 @@ pub spec fn Kitchen.takes(
   altitude: Altitude,
   pick: Size?,
 ) -> Bool {
-  not needs_a_guess(rows, kind, @conditions(at, altitude)) and match self {
-    :single(canner, _) => at == 0 and canner.holds.has(kind.size)
+  match self {
+    :single(capacity, _) => at == 0 and capacity.holds.has(kind.size)
     :named(canners) => is_meant_for(canners, at, rows, kind, altitude, pick)
   }
+}
+
+// It's the jar's canner, and the settings are what the tables give for the jar there.
+pub spec fn Kitchen.is_right_destination(
+  self,
+  to: Destination,
+  rows: [Row],
+  kind: Kind,
+  altitude: Altitude,
+  pick: Size?,
+) -> Bool {
+  is_tested(rows, kind, @conditions(to.canner_index, altitude), to.settings)
+    and @is_canner_for(to.canner_index, rows, kind, altitude, pick)
+}
+
+// It's the jar's canner, and its rows agree on some settings, so the jar can't be refused.
+pub spec fn Kitchen.must_load_in(
+  self,
+  at: Int,
+  rows: [Row],
+  kind: Kind,
+  altitude: Altitude,
+  pick: Size?,
+) -> Bool {
+  not needs_a_guess(rows, kind, @conditions(at, altitude))
+    and @is_canner_for(at, rows, kind, altitude, pick)
 }
 
 pub fn Kitchen.choose(
@@ -167,24 +179,25 @@ pub fn Kitchen.choose(
   altitude: Altitude,
   pick: Size? = none,
 ) -> Choice {
-  claim if result is :loaded(to) { @sends(to, rows, kind, altitude, pick) }
+  claim if result is :loaded(to) { @is_right_destination(to, rows, kind, altitude, pick) }
   claim if result is :refused(reason) { @has_cause(reason, rows, kind, altitude, pick) }
   claim every at: Int {
-    @takes(at, rows, kind, altitude, pick) == (result is :loaded(to) and to.canner == at)
+    @must_load_in(at, rows, kind, altitude, pick)
+      == (result is :loaded(to) and to.canner_index == at)
   }
 
   match self {
-    :single(canner, method) => match tables.look_up(rows, kind, Conditions { altitude, method }) {
+    :single(capacity, method) => match tables.look_up(rows, kind, Conditions { altitude, method }) {
       :uncovered(gap) => :refused(:not_in_tables(gap))
-      :covered(_) if not canner.holds.has(kind.size) => :refused(:not_in_canner)
-      :covered(settings) => :loaded(Destination { canner: 0, settings })
+      :covered(_) if not capacity.holds.has(kind.size) => :refused(:size_not_in_holds)
+      :covered(settings) => :loaded(Destination { canner_index: 0, settings })
     }
     :named(canners) => choose_among(canners, rows, kind, altitude, pick)
   }
 }
 
 fn choose_among(
-  canners: [NamedCanner],
+  canners: [Canner],
   rows: [Row],
   kind: Kind,
   altitude: Altitude,
@@ -204,7 +217,7 @@ fn choose_among(
   }
 
   at = pick
-    else canners.find_where(named => named.can_take(methods, kind.size))
+    else canners.find_where(canner => canner.can_take(methods, kind.size))
     else return :refused(:needs_canner(methods))
 
   // A row of this method covers the jar, so the only gap that's left is a disagreement.
@@ -213,10 +226,10 @@ fn choose_among(
   // Rows that disagree need mending, so the jars don't move on to a later canner.
   match tables.look_up(rows, kind, Conditions { altitude, method: canners[at].method }) {
     :uncovered(gap) => :refused(:not_in_tables(gap))
-    :covered(settings) => :loaded(Destination { canner: at, settings })
+    :covered(settings) => :loaded(Destination { canner_index: at, settings })
   }
 }
 
-fn NamedCanner.can_take(self, methods: [Method], size: Text) -> Bool {
-  methods.has(@method) and @canner.holds.has(size)
+fn Canner.can_take(self, methods: [Method], size: Text) -> Bool {
+  methods.has(@method) and @capacity.holds.has(size)
 }

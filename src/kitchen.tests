@@ -17,14 +17,14 @@ fn too_high(method: Method) -> Row { Row { ..row(method, 99), band: :above(home)
 
 fn kitchen_of(canners: [(Method, Str)]) -> Kitchen {
   :named(canners.map(((method, size)) => {
-    var canner = Canner()
-    canner.add_size(size, 7) catch _ { panic("an empty canner takes any size") }
-    NamedCanner { name: "{method.label} for {size}", method, canner }
+    var capacity = Capacity()
+    capacity.add_size(size, 7) catch _ { panic("an empty capacity takes any size") }
+    Canner { name: "{method.label} for {size}", method, capacity }
   }))
 }
 
-fn loaded(canner: Size, method: Method, minutes: Int) -> Choice {
-  :loaded(Destination { canner, settings: Settings { method, pressure: none, minutes } })
+fn loaded(canner_index: Size, method: Method, minutes: Int) -> Choice {
+  :loaded(Destination { canner_index, settings: Settings { method, pressure: none, minutes } })
 }
 
 test "jars go to the first canner that holds their size and whose method covers them here" {

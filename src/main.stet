@@ -4,8 +4,8 @@ import io
 import printf
 import system
 import ./altitude { Altitude }
-import ./canner { Canner }
 import ./canners_file
+import ./capacity { Capacity }
 import ./jars { Count, Jars }
 import ./jars_file
 import ./kitchen { Kitchen }
@@ -46,7 +46,7 @@ fn Options.altitude(self) -> Altitude { @altitudes[@altitudes.size - 1] }
 
 type BadInput { message: Text }
 
-fn read_canner(holds: [(Text, Count)]) -> Canner {
+fn read_canner(holds: [(Text, Count)]) -> Capacity {
   // The canner holds just the sizes that were given, and each with its own count.
   claim if succeeds {
     result.holds.size == holds.size and every given in holds {
@@ -54,11 +54,11 @@ fn read_canner(holds: [(Text, Count)]) -> Canner {
     }
   }
 
-  var pot = Canner()
+  var capacity = Capacity()
   for (typed, count) in holds {
     size = read_name(typed)
       else fail BadInput { message: "--holds needs a size's name, as in pint=9" }
-    pot.add_size(size, count) catch e {
+    capacity.add_size(size, count) catch e {
       fail BadInput {
         message: match e {
           :repeated_size(name) => "--holds gives {name} twice"
@@ -68,7 +68,7 @@ fn read_canner(holds: [(Text, Count)]) -> Canner {
     }
   }
 
-  pot
+  capacity
 }
 
 fn read_file<T: Owned>(file: cli.File, parse: fn(Str) -> T fails sheet.Mistake) -> T {
@@ -113,10 +113,12 @@ fn make_plan(options: Options) -> planner.Plan {
     altitude == options.altitude()
       and (last jars_file.read returned listed and listed == harvest)
       and match kitchen {
-        :single(pot, method) => options.canners is none
+        :single(capacity, method) => options.canners is none
           and method == options.methods.last()
-          and (last read_canner(holds) returned given and holds == options.holds and given == pot)
-        :named(canners) => last canners_file.read returned named and named == canners
+          and (last read_canner(holds) returned given
+            and holds == options.holds
+            and given == capacity)
+        :named(canners) => last canners_file.read returned given and given == canners
       }
   }
 
@@ -124,7 +126,7 @@ fn make_plan(options: Options) -> planner.Plan {
   claim before planner.plan(_, _, _, kitchen) {
     last jars_file.read(_, known) returned _ and match kitchen {
       :single(_, _) => known.size == 0
-      :named(canners) => known == canners.map(named => named.name)
+      :named(canners) => known == canners.map(canner => canner.name)
     }
   }
 

@@ -12,9 +12,9 @@ fn some_jars(count: Count, size: JarSize, fruit: Fruit = :moonberries) -> Jars {
 }
 
 fn packed(group: [Jars]) -> List<List<Jars>> {
-  var pot = Canner()
-  for size in JarSize.all { pot.add_size(size.name, size.holds) }
-  pack(pot, group).map(rack => rack.contents)
+  var capacity = Capacity()
+  for size in JarSize.all { capacity.add_size(size.name, size.holds) }
+  pack(capacity, group).map(rack => rack.contents)
 }
 
 test "no jars make no loads" { expect packed([]).is_empty() }

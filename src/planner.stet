@@ -1,13 +1,13 @@
 // Turns the day's jars into loads and refusals.
 import ./altitude { Altitude }
-import ./canner { fits }
+import ./capacity { fits }
 import ./jars { Batch, Count, Jars, Kind, count_batched, count_of }
 import ./kitchen { Choice, Destination, Kitchen, Reason, is_meant_for }
 import ./packing
 import ./tables { Row, Settings, is_tested }
 
-// `canner` is a position in the plan's kitchen.
-pub data Load { canner: Size, settings: Settings, contents: List<Jars> }
+// `canner_index` is the canner's position in the plan's kitchen.
+pub data Load { canner_index: Size, settings: Settings, contents: List<Jars> }
 
 pub data Refusal { jars: Jars, reason: Reason }
 
@@ -34,7 +34,7 @@ spec fn count_refused(kind: Kind, refusals: [Refusal]) -> Int {
 
 // These count the jars of one kind for one canner, from the harvest to the loads.
 spec fn count_due_in(
-  canner: Int,
+  canner_index: Int,
   kind: Kind,
   harvest: [Batch],
   rows: [Row],
@@ -43,7 +43,7 @@ spec fn count_due_in(
 ) -> Int {
   harvest.sum(
     batch => if batch.kind == kind
-        and kitchen.takes(canner, rows, batch.kind, altitude, batch.pick) {
+        and kitchen.must_load_in(canner_index, rows, batch.kind, altitude, batch.pick) {
       batch.count
     } else {
       0
@@ -52,12 +52,14 @@ spec fn count_due_in(
 }
 
 spec fn count_tallied_in(
-  canner: Int,
+  canner_index: Int,
   kind: Kind,
   entries: [MapEntry<(Kind, Choice), Count>],
 ) -> Int {
   entries.sum(
-    entry => if entry.key.0 == kind and entry.key.1 is :loaded(to) and to.canner == canner {
+    entry => if entry.key.0 == kind
+        and entry.key.1 is :loaded(to)
+        and to.canner_index == canner_index {
       entry.value
     } else {
       0
@@ -66,15 +68,23 @@ spec fn count_tallied_in(
 }
 
 spec fn count_grouped_in(
-  canner: Int,
+  canner_index: Int,
   kind: Kind,
   entries: [MapEntry<Destination, List<Jars>>],
 ) -> Int {
-  entries.sum(entry => if entry.key.canner == canner { count_of(kind, entry.value) } else { 0 })
+  entries.sum(entry => if entry.key.canner_index == canner_index {
+    count_of(kind, entry.value)
+  } else {
+    0
+  })
 }
 
-spec fn count_loaded_in(canner: Int, kind: Kind, loads: [Load]) -> Int {
-  loads.sum(load => if load.canner == canner { count_of(kind, load.contents) } else { 0 })
+spec fn count_loaded_in(canner_index: Int, kind: Kind, loads: [Load]) -> Int {
+  loads.sum(load => if load.canner_index == canner_index {
+    count_of(kind, load.contents)
+  } else {
+    0
+  })
 }
 
 // A canner's loads with the same settings come together, in the order in which the harvest first
@@ -85,7 +95,7 @@ pub fn plan(harvest: [Batch], rows: [Row], altitude: Altitude, kitchen: Kitchen)
   // Each jar's load has exactly the settings that the tables give for that jar.
   claim every load in result.loads {
     every jars in load.contents {
-      is_tested(rows, jars.kind, kitchen.conditions(load.canner, altitude), load.settings)
+      is_tested(rows, jars.kind, kitchen.conditions(load.canner_index, altitude), load.settings)
     }
   }
 
@@ -93,7 +103,7 @@ pub fn plan(harvest: [Batch], rows: [Row], altitude: Altitude, kitchen: Kitchen)
   claim every load in result.loads {
     every jars in load.contents {
       every row in rows {
-        if tables.covers(row, jars.kind, kitchen.conditions(load.canner, altitude)) {
+        if tables.covers(row, jars.kind, kitchen.conditions(load.canner_index, altitude)) {
           load.settings.minutes >= row.minutes + row.added_minutes
         }
       }
@@ -103,10 +113,10 @@ pub fn plan(harvest: [Batch], rows: [Row], altitude: Altitude, kitchen: Kitchen)
   // Every load is in one of the canners, uses its method and fits by its counts. None is empty.
   claim every load in result.loads {
     load.contents.size > 0 and match kitchen {
-      :single(canner, _) => load.canner == 0 and fits(canner, load.contents)
-      :named(canners) => canners.get(load.canner) is some(named)
-        and load.settings.method == named.method
-        and fits(named.canner, load.contents)
+      :single(capacity, _) => load.canner_index == 0 and fits(capacity, load.contents)
+      :named(canners) => canners.get(load.canner_index) is some(canner)
+        and load.settings.method == canner.method
+        and fits(canner.capacity, load.contents)
     }
   }
 
@@ -117,7 +127,7 @@ pub fn plan(harvest: [Batch], rows: [Row], altitude: Altitude, kitchen: Kitchen)
       every jars in load.contents {
         any batch in harvest {
           batch.kind == jars.kind
-            and is_meant_for(canners, load.canner, rows, batch.kind, altitude, batch.pick)
+            and is_meant_for(canners, load.canner_index, rows, batch.kind, altitude, batch.pick)
         }
       }
     }
@@ -125,23 +135,25 @@ pub fn plan(harvest: [Batch], rows: [Row], altitude: Altitude, kitchen: Kitchen)
 
   // Jars of one kind look alike in a load, so they're counted too: each canner gets exactly those
   // that are due there. Where a batch is due doesn't depend on the other batches.
-  claim every canner: Int {
+  claim every canner_index: Int {
     every kind: Kind {
-      count_loaded_in(canner, kind, result.loads)
-        == count_due_in(canner, kind, harvest, rows, altitude, kitchen)
+      count_loaded_in(canner_index, kind, result.loads)
+        == count_due_in(canner_index, kind, harvest, rows, altitude, kitchen)
     }
   }
 
   // The harm: whatever the tables say, a canner gets no jars that were picked for another.
   claim if kitchen is :named(_) {
-    every canner: Int {
+    every canner_index: Int {
       every kind: Kind {
-        count_loaded_in(canner, kind, result.loads)
-          <= harvest.sum(batch => if batch.kind == kind and (batch.pick else canner) == canner {
-            batch.count
-          } else {
-            0
-          })
+        count_loaded_in(canner_index, kind, result.loads)
+          <= harvest.sum(
+            batch => if batch.kind == kind and (batch.pick else canner_index) == canner_index {
+              batch.count
+            } else {
+              0
+            }
+          )
       }
     }
   }
@@ -181,10 +193,10 @@ pub fn plan(harvest: [Batch], rows: [Row], altitude: Altitude, kitchen: Kitchen)
         == count_tallied(kind, entries[..at])
     }
 
-    invariant every canner: Int {
+    invariant every canner_index: Int {
       every kind: Kind {
-        count_grouped_in(canner, kind, groups.entry_list())
-          == count_tallied_in(canner, kind, entries[..at])
+        count_grouped_in(canner_index, kind, groups.entry_list())
+          == count_tallied_in(canner_index, kind, entries[..at])
       }
     }
 
@@ -206,10 +218,10 @@ fn tally(harvest: [Batch], rows: [Row], altitude: Altitude, kitchen: Kitchen) ->
     count_tallied(kind, result.entry_list()) == count_batched(kind, harvest)
   }
 
-  claim every canner: Int {
+  claim every canner_index: Int {
     every kind: Kind {
-      count_tallied_in(canner, kind, result.entry_list())
-        == count_due_in(canner, kind, harvest, rows, altitude, kitchen)
+      count_tallied_in(canner_index, kind, result.entry_list())
+        == count_due_in(canner_index, kind, harvest, rows, altitude, kitchen)
     }
   }
 
@@ -220,10 +232,10 @@ fn tally(harvest: [Batch], rows: [Row], altitude: Altitude, kitchen: Kitchen) ->
       count_tallied(kind, counts.entry_list()) == count_batched(kind, harvest[..at])
     }
 
-    invariant every canner: Int {
+    invariant every canner_index: Int {
       every kind: Kind {
-        count_tallied_in(canner, kind, counts.entry_list())
-          == count_due_in(canner, kind, harvest[..at], rows, altitude, kitchen)
+        count_tallied_in(canner_index, kind, counts.entry_list())
+          == count_due_in(canner_index, kind, harvest[..at], rows, altitude, kitchen)
       }
     }
 
@@ -236,44 +248,46 @@ fn tally(harvest: [Batch], rows: [Row], altitude: Altitude, kitchen: Kitchen) ->
 
 fn make_loads(kitchen: Kitchen, groups: Groups) -> List<Load> {
   proved require every to, group in groups {
-    kitchen.canner(to.canner) is some(canner)
-      and every jars in group { canner.holds.has(jars.kind.size) }
+    kitchen.capacity(to.canner_index) is some(capacity)
+      and every jars in group { capacity.holds.has(jars.kind.size) }
   }
 
   claim every load in result { fits_in(kitchen, load) }
   claim is_by_canner(result)
   claim every load in result { comes_from(groups, load) }
   claim every kind: Kind { count_loaded(kind, result) == count_grouped(kind, groups) }
-  claim every canner: Int {
+  claim every canner_index: Int {
     every kind: Kind {
-      count_loaded_in(canner, kind, result) == count_grouped_in(canner, kind, groups.entry_list())
+      count_loaded_in(canner_index, kind, result)
+        == count_grouped_in(canner_index, kind, groups.entry_list())
     }
   }
 
   var loads = List<Load>()
-  entries = groups.entry_list().sorted_by(entry => entry.key.canner)
+  entries = groups.entry_list().sorted_by(entry => entry.key.canner_index)
   for at, entry in entries {
     // The loads so far are in order, and no group that's left belongs ahead of them.
     invariant is_by_canner(loads)
     invariant every load in loads {
-      every later in entries[at..] { load.canner <= later.key.canner }
+      every later in entries[at..] { load.canner_index <= later.key.canner_index }
     }
 
     invariant every kind: Kind {
       count_loaded(kind, loads) == entries[..at].sum(done => count_of(kind, done.value))
     }
 
-    invariant every position: Int {
+    invariant every canner_index: Int {
       every kind: Kind {
-        count_loaded_in(position, kind, loads) == count_grouped_in(position, kind, entries[..at])
+        count_loaded_in(canner_index, kind, loads)
+          == count_grouped_in(canner_index, kind, entries[..at])
       }
     }
 
     to = entry.key
-    canner = kitchen.canner(to.canner) else panic("the kitchen chose that canner")
-    racks = packing.pack(canner, entry.value)
+    capacity = kitchen.capacity(to.canner_index) else panic("the kitchen chose that canner")
+    racks = packing.pack(capacity, entry.value)
     loads.append(racks.map(rack => Load {
-      canner: to.canner,
+      canner_index: to.canner_index,
       settings: to.settings,
       contents: rack.contents,
     }))
@@ -293,24 +307,25 @@ spec fn is_chosen(
 ) -> Bool {
   any batch in harvest {
     batch.kind == kind and match choice {
-      :loaded(to) => kitchen.sends(to, rows, batch.kind, altitude, batch.pick)
+      :loaded(to) => kitchen.is_right_destination(to, rows, batch.kind, altitude, batch.pick)
       :refused(reason) => kitchen.has_cause(reason, rows, batch.kind, altitude, batch.pick)
     }
   }
 }
 
 spec fn is_by_canner(loads: [Load]) -> Bool {
-  every at in 1..loads.size { loads[at - 1].canner <= loads[at].canner }
+  every at in 1..loads.size { loads[at - 1].canner_index <= loads[at].canner_index }
 }
 
 spec fn fits_in(kitchen: Kitchen, load: Load) -> Bool {
   load.contents.size > 0
-    and kitchen.canner(load.canner) is some(canner)
-    and fits(canner, load.contents)
+    and kitchen.capacity(load.canner_index) is some(capacity)
+    and fits(capacity, load.contents)
 }
 
 spec fn comes_from(groups: Groups, load: Load) -> Bool {
-  groups.get(Destination { canner: load.canner, settings: load.settings }) is some(group)
+  groups.get(Destination { canner_index: load.canner_index, settings: load.settings })
+      is some(group)
     and every jars in load.contents {
       any given in group { given.kind == jars.kind }
     }

@@ -1,5 +1,5 @@
-import ./canner { Canner }
-import ./kitchen { NamedCanner }
+import ./capacity { Capacity }
+import ./kitchen { Canner }
 import ./tables { Method, Pressure }
 
 // Generated cases use so few values that rows and jars often match, overlap and disagree.
@@ -46,14 +46,14 @@ fn Process.row(self) -> Row {
 }
 
 fn planned(harvest: [(Few, Sort)], processes: [Process], level: Level, method: Method?) -> Plan {
-  var pot = Canner()
-  pot.add_size("pint", 4)
-  pot.add_size("quart", 3)
+  var capacity = Capacity()
+  capacity.add_size("pint", 4)
+  capacity.add_size("quart", 3)
   plan(
     harvest.map(((count, sort)) => Batch { kind: sort.kind(), count }),
     processes.map(process => process.row()),
     feet(level),
-    :single(pot, method),
+    :single(capacity, method),
   )
 }
 
@@ -72,27 +72,27 @@ test "jars share a load only if their method, pressure and time all match" {
 test "a size that the canner doesn't hold is refused" {
   gallons = Sort { ..berries, size: :gallon }
   processes = [Process { sort: gallons, top: 0, added_minutes: 0, psi: 0 }]
-  refusal = Refusal { jars: Jars { kind: gallons.kind(), count: 2 }, reason: :not_in_canner }
+  refusal = Refusal { jars: Jars { kind: gallons.kind(), count: 2 }, reason: :size_not_in_holds }
   day = planned([(2, gallons)], processes, 0, none)
   expect day.loads.is_empty() and day.refusals == [refusal]
 }
 
-fn named(name: Str, size: JarSize, count: Few) -> NamedCanner {
-  var canner = Canner()
-  canner.add_size(size.name, count)
-  NamedCanner { name, method: :water_bath, canner }
+fn canner(name: Str, size: JarSize, count: Few) -> Canner {
+  var capacity = Capacity()
+  capacity.add_size(size.name, count)
+  Canner { name, method: :water_bath, capacity }
 }
 
 test "loads come canner by canner, and two canners never share one" {
   rows = [berries, plums].map(sort => Process { sort, top: 0, added_minutes: 0, psi: 0 }.row())
   harvest = [Batch { kind: berries.kind(), count: 5 }, Batch { kind: plums.kind(), count: 4 }]
-  canners: List<NamedCanner> = [
-    named("idle", :gallon, 1),
-    named("tall", :quart, 3),
-    named("wide", :pint, 4),
+  canners: List<Canner> = [
+    canner("idle", :gallon, 1),
+    canner("tall", :quart, 3),
+    canner("wide", :pint, 4),
   ]
   loads = plan(harvest, rows, feet(0), :named(canners)).loads
-  expect loads.map(load => (load.canner, load.contents.map(jars => jars.count)))
+  expect loads.map(load => (load.canner_index, load.contents.map(jars => jars.count)))
     == [(1, [3]), (1, [1]), (2, [4]), (2, [1])]
 }
 
@@ -101,20 +101,20 @@ fn in_three_pots(harvest: [(Few, Sort, Size?)]) -> Plan {
     harvest.map(((count, sort, pick)) => Batch { kind: sort.kind(), count, pick }),
     [berries, plums].map(sort => Process { sort, top: 0, added_minutes: 0, psi: 0 }.row()),
     feet(0),
-    :named([named("wide", :pint, 4), named("deep", :pint, 9), named("tall", :quart, 3)]),
+    :named([canner("wide", :pint, 4), canner("deep", :pint, 9), canner("tall", :quart, 3)]),
   )
 }
 
 test "jars of one kind are added together in each canner, whether or not it was picked" {
   day = in_three_pots([(5, berries, 1), (1, berries, none), (2, berries, 0), (3, berries, 1)])
-  expect day.loads.map(load => (load.canner, load.contents.map(jars => jars.count)))
+  expect day.loads.map(load => (load.canner_index, load.contents.map(jars => jars.count)))
     == [(0, [3]), (1, [8])]
 }
 
 test "jars of one kind that are refused for the same reason are added together" {
   unknown = Sort { ..berries, pack: :raw }
   day = in_three_pots([(1, plums, 1), (2, unknown, 2), (3, plums, none), (4, unknown, none)])
-  expect day.loads.map(load => (load.canner, load.contents[0].count)) == [(2, 3)]
+  expect day.loads.map(load => (load.canner_index, load.contents[0].count)) == [(2, 3)]
   expect day.refusals.map(refusal => (refusal.jars.count, refusal.reason))
     == [(1, :unsuited_pick("deep", [:water_bath])), (6, :not_in_tables(:pack))]
 }

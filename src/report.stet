@@ -1,7 +1,7 @@
 // Writes a plan for a person to follow.
 import ./altitude { Altitude }
 import ./jars { Jars, Kind }
-import ./kitchen { NamedCanner, Reason }
+import ./kitchen { Canner, Reason }
 import ./planner { Load, Plan }
 import ./tables { Gap, Method, Settings }
 
@@ -24,7 +24,7 @@ pub fn write(plan: Plan, altitude: Altitude) -> Text {
 
   for at, load in plan.loads {
     text.add("\nLoad {at + 1}")
-    if plan.kitchen is :named(canners) { text.add(", in {canners[load.canner].name}") }
+    if plan.kitchen is :named(canners) { text.add(", in {canners[load.canner_index].name}") }
     text.add(": {describe_settings(load.settings)}\n")
     for jars in load.contents { text.add("  {describe_jars(jars)}\n") }
   }
@@ -38,11 +38,11 @@ pub fn write(plan: Plan, altitude: Altitude) -> Text {
 }
 
 // The planner keeps each canner's loads together.
-fn canner_totals(canners: [NamedCanner], loads: [Load]) -> Text {
+fn canner_totals(canners: [Canner], loads: [Load]) -> Text {
   var text = ""
-  for own in loads.chunks_by(load => load.canner) {
+  for own in loads.chunks_by(load => load.canner_index) {
     time = own.sum(load => load.settings.minutes).with_noun("minute", "minutes")
-    text.add("{canners[own[0].canner].name}: {describe_loads(own)}, {time} of processing.\n")
+    text.add("{canners[own[0].canner_index].name}: {describe_loads(own)}, {time} of processing.\n")
   }
 
   text
@@ -67,7 +67,7 @@ fn describe_jars(jars: Jars) -> Text {
 fn explain(reason: Reason, kind: Kind) -> Text {
   match reason {
     :not_in_tables(gap) => explain_gap(gap, kind)
-    :not_in_canner => "--holds doesn't say how many {kind.size} jars the canner holds"
+    :size_not_in_holds => "--holds doesn't say how many {kind.size} jars the canner holds"
     :needs_canner(methods) => explain_need(methods, kind)
     :unsuited_pick(name, methods) => "{explain_need(methods, kind)}, and {name} isn't one"
   }

@@ -1,10 +1,10 @@
-import ./canner { Canner }
+import ./capacity { Capacity }
 import ./kitchen { Kitchen }
 import ./planner { Refusal }
 import ./tables { Pressure }
 
 const home = Altitude { amount: 2500, unit: :feet }
-const one_pot = Kitchen.single(Canner(), none)
+const one_pot = Kitchen.single(Capacity(), none)
 const figs = Jars { kind: Kind { fruit: "figs", pack: "raw", size: "pint" }, count: 1 }
 const boil = Settings { method: :water_bath, pressure: none, minutes: 25 }
 
@@ -15,8 +15,10 @@ test "an empty plan" {
 
 test "loads come first, and then refusals" {
   plums = Jars { kind: Kind { fruit: "plums", pack: "hot", size: "quart" }, count: 4 }
-  loads: List<Load> = [Load { canner: 0, settings: boil, contents: [plums, figs] }]
-  refusals: List<Refusal> = [Refusal { jars: Jars { ..figs, count: 2 }, reason: :not_in_canner }]
+  loads: List<Load> = [Load { canner_index: 0, settings: boil, contents: [plums, figs] }]
+  refusals: List<Refusal> = [
+    Refusal { jars: Jars { ..figs, count: 2 }, reason: :size_not_in_holds },
+  ]
   expect write(Plan { kitchen: one_pot, loads, refusals }, home) == """
     5 jars in 1 load, 2 refused.
     Times and pressures are already adjusted for 2500 ft.
@@ -31,18 +33,18 @@ test "loads come first, and then refusals" {
     """
 }
 
-const three_pots = Kitchen.named(["small pot", "idle pot", "big pot"].map(name => NamedCanner {
+const three_pots = Kitchen.named(["small pot", "idle pot", "big pot"].map(name => Canner {
   name,
   method: :water_bath,
-  canner: Canner(),
+  capacity: Capacity(),
 }))
 
 test "each canner that has a load gets a line of totals, and is named in its loads" {
   long = Settings { ..boil, minutes: 999 }
   loads: List<Load> = [
-    Load { canner: 0, settings: Settings { ..boil, minutes: 1 }, contents: [figs] },
-    Load { canner: 2, settings: long, contents: [Jars { ..figs, count: 1200 }, figs] },
-    Load { canner: 2, settings: boil, contents: [figs] },
+    Load { canner_index: 0, settings: Settings { ..boil, minutes: 1 }, contents: [figs] },
+    Load { canner_index: 2, settings: long, contents: [Jars { ..figs, count: 1200 }, figs] },
+    Load { canner_index: 2, settings: boil, contents: [figs] },
   ]
   expect write(Plan { kitchen: three_pots, loads, refusals: [] }, home) == """
     1,203 jars in 3 loads, 0 refused.
@@ -90,7 +92,11 @@ test "a pressure keeps its digits and its unit" {
 
 test "a load's time and counts are printed whole, however large" (minutes: u32, count: jars.Count) {
   loads: List<Load> = [
-    Load { canner: 0, settings: Settings { ..boil, minutes }, contents: [Jars { ..figs, count }] },
+    Load {
+      canner_index: 0,
+      settings: Settings { ..boil, minutes },
+      contents: [Jars { ..figs, count }],
+    },
   ]
   lines = write(Plan { kitchen: one_pot, loads, refusals: [] }, home)
     .replace(",", "")

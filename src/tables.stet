@@ -41,7 +41,8 @@ pub data Row {
   origin: Text,  // The row's file and line, for messages.
 }
 
-// What's the same for all of the day's jars. With no method, rows of every method count.
+// Which rows count for a jar: those for the day's altitude, and for the method of the canner in
+// question, or of --method. With no method, rows of every method count.
 pub data Conditions { altitude: Altitude, method: Method? = none }
 
 // Why the tables give no settings for a jar.
