@@ -1,4 +1,7 @@
 // Turns the day's jars into loads and refusals.
+//
+// The batches are *tallied* by what the kitchen chooses for them. Those that aren't *refused* are
+// *grouped* by canner and settings, and each group is then *loaded*.
 import ./altitude { Altitude }
 import ./capacity { fits }
 import ./jars { Batch, Count, Jars, Kind, count_batched, count_of }
@@ -15,77 +18,6 @@ pub data Plan { kitchen: Kitchen, loads: List<Load>, refusals: List<Refusal> }
 
 type Tally = Map<(Kind, Choice), Count>
 type Groups = Map<Destination, List<Jars>>
-
-spec fn count_tallied(kind: Kind, entries: [MapEntry<(Kind, Choice), Count>]) -> Int {
-  entries.sum(entry => if entry.key.0 == kind { entry.value } else { 0 })
-}
-
-spec fn count_grouped(kind: Kind, groups: Groups) -> Int {
-  groups.values().sum(group => count_of(kind, group))
-}
-
-spec fn count_loaded(kind: Kind, loads: [Load]) -> Int {
-  loads.sum(load => count_of(kind, load.contents))
-}
-
-spec fn count_refused(kind: Kind, refusals: [Refusal]) -> Int {
-  refusals.sum(refusal => if refusal.jars.kind == kind { refusal.jars.count } else { 0 })
-}
-
-// These count the jars of one kind for one canner, from the harvest to the loads.
-spec fn count_due_in(
-  canner_index: Int,
-  kind: Kind,
-  harvest: [Batch],
-  rows: [Row],
-  altitude: Altitude,
-  kitchen: Kitchen,
-) -> Int {
-  harvest.sum(
-    batch => if batch.kind == kind
-        and kitchen.must_load_in(canner_index, rows, batch.kind, altitude, batch.pick) {
-      batch.count
-    } else {
-      0
-    }
-  )
-}
-
-spec fn count_tallied_in(
-  canner_index: Int,
-  kind: Kind,
-  entries: [MapEntry<(Kind, Choice), Count>],
-) -> Int {
-  entries.sum(
-    entry => if entry.key.0 == kind
-        and entry.key.1 is :loaded(to)
-        and to.canner_index == canner_index {
-      entry.value
-    } else {
-      0
-    }
-  )
-}
-
-spec fn count_grouped_in(
-  canner_index: Int,
-  kind: Kind,
-  entries: [MapEntry<Destination, List<Jars>>],
-) -> Int {
-  entries.sum(entry => if entry.key.canner_index == canner_index {
-    count_of(kind, entry.value)
-  } else {
-    0
-  })
-}
-
-spec fn count_loaded_in(canner_index: Int, kind: Kind, loads: [Load]) -> Int {
-  loads.sum(load => if load.canner_index == canner_index {
-    count_of(kind, load.contents)
-  } else {
-    0
-  })
-}
 
 // A canner's loads with the same settings come together, in the order in which the harvest first
 // needs them.
@@ -135,10 +67,9 @@ pub fn plan(harvest: [Batch], rows: [Row], altitude: Altitude, kitchen: Kitchen)
 
   // Jars of one kind look alike in a load, so they're counted too: each canner gets exactly those
   // that are due there. Where a batch is due doesn't depend on the other batches.
-  claim every canner_index: Int {
-    every kind: Kind {
-      count_loaded_in(canner_index, kind, result.loads)
-        == count_due_in(canner_index, kind, harvest, rows, altitude, kitchen)
+  claim every which: Selection {
+    if which.canner_index is not none {
+      count_loaded(which, result.loads) == count_due(which, harvest, rows, altitude, kitchen)
     }
   }
 
@@ -146,7 +77,7 @@ pub fn plan(harvest: [Batch], rows: [Row], altitude: Altitude, kitchen: Kitchen)
   claim if kitchen is :named(_) {
     every canner_index: Int {
       every kind: Kind {
-        count_loaded_in(canner_index, kind, result.loads)
+        count_loaded(Selection { kind, canner_index }, result.loads)
           <= harvest.sum(
             batch => if batch.kind == kind and (batch.pick else canner_index) == canner_index {
               batch.count
@@ -171,7 +102,8 @@ pub fn plan(harvest: [Batch], rows: [Row], altitude: Altitude, kitchen: Kitchen)
 
   // No jar is lost, invented or counted twice.
   claim every kind: Kind {
-    count_loaded(kind, result.loads) + count_refused(kind, result.refusals)
+    count_loaded(Selection { kind }, result.loads)
+        + count_refused(Selection { kind }, result.refusals)
       == count_batched(kind, harvest)
   }
 
@@ -188,16 +120,9 @@ pub fn plan(harvest: [Batch], rows: [Row], altitude: Altitude, kitchen: Kitchen)
       is_chosen(refusal.jars.kind, :refused(refusal.reason), harvest, rows, altitude, kitchen)
     }
 
-    invariant every kind: Kind {
-      count_grouped(kind, groups) + count_refused(kind, refusals)
-        == count_tallied(kind, entries[..at])
-    }
-
-    invariant every canner_index: Int {
-      every kind: Kind {
-        count_grouped_in(canner_index, kind, groups.entry_list())
-          == count_tallied_in(canner_index, kind, entries[..at])
-      }
+    invariant every which: Selection {
+      count_grouped(which, groups.entry_list()) + count_refused(which, refusals)
+        == count_tallied(which, entries[..at])
     }
 
     jars = Jars { kind: entry.key.0, count: entry.value }
@@ -211,32 +136,20 @@ pub fn plan(harvest: [Batch], rows: [Row], altitude: Altitude, kitchen: Kitchen)
 }
 
 // Batches of one kind are added together if they end up in the same canner, or are refused for the
-// same reason.
+// same reason. `jars_file.read` can't do that, since it takes the tables to tell that batches with
+// different picks end up together.
 fn tally(harvest: [Batch], rows: [Row], altitude: Altitude, kitchen: Kitchen) -> Tally {
   claim every key, _ in result { is_chosen(key.0, key.1, harvest, rows, altitude, kitchen) }
-  claim every kind: Kind {
-    count_tallied(kind, result.entry_list()) == count_batched(kind, harvest)
-  }
-
-  claim every canner_index: Int {
-    every kind: Kind {
-      count_tallied_in(canner_index, kind, result.entry_list())
-        == count_due_in(canner_index, kind, harvest, rows, altitude, kitchen)
-    }
+  claim every which: Selection {
+    count_tallied(which, result.entry_list()) == count_due(which, harvest, rows, altitude, kitchen)
   }
 
   var counts = Tally()
   for at, batch in harvest {
     invariant every key, _ in counts { is_chosen(key.0, key.1, harvest, rows, altitude, kitchen) }
-    invariant every kind: Kind {
-      count_tallied(kind, counts.entry_list()) == count_batched(kind, harvest[..at])
-    }
-
-    invariant every canner_index: Int {
-      every kind: Kind {
-        count_tallied_in(canner_index, kind, counts.entry_list())
-          == count_due_in(canner_index, kind, harvest[..at], rows, altitude, kitchen)
-      }
+    invariant every which: Selection {
+      count_tallied(which, counts.entry_list())
+        == count_due(which, harvest[..at], rows, altitude, kitchen)
     }
 
     key = (batch.kind, kitchen.choose(rows, batch.kind, altitude, batch.pick))
@@ -255,12 +168,8 @@ fn make_loads(kitchen: Kitchen, groups: Groups) -> List<Load> {
   claim every load in result { fits_in(kitchen, load) }
   claim is_by_canner(result)
   claim every load in result { comes_from(groups, load) }
-  claim every kind: Kind { count_loaded(kind, result) == count_grouped(kind, groups) }
-  claim every canner_index: Int {
-    every kind: Kind {
-      count_loaded_in(canner_index, kind, result)
-        == count_grouped_in(canner_index, kind, groups.entry_list())
-    }
+  claim every which: Selection {
+    count_loaded(which, result) == count_grouped(which, groups.entry_list())
   }
 
   var loads = List<Load>()
@@ -272,15 +181,8 @@ fn make_loads(kitchen: Kitchen, groups: Groups) -> List<Load> {
       every later in entries[at..] { load.canner_index <= later.key.canner_index }
     }
 
-    invariant every kind: Kind {
-      count_loaded(kind, loads) == entries[..at].sum(done => count_of(kind, done.value))
-    }
-
-    invariant every canner_index: Int {
-      every kind: Kind {
-        count_loaded_in(canner_index, kind, loads)
-          == count_grouped_in(canner_index, kind, entries[..at])
-      }
+    invariant every which: Selection {
+      count_loaded(which, loads) == count_grouped(which, entries[..at])
     }
 
     to = entry.key
@@ -295,6 +197,8 @@ fn make_loads(kitchen: Kitchen, groups: Groups) -> List<Load> {
 
   loads
 }
+
+// The rest defines the terms that the claims above use.
 
 // The choice is the right one for some batch of this kind.
 spec fn is_chosen(
@@ -329,4 +233,63 @@ spec fn comes_from(groups: Groups, load: Load) -> Bool {
     and every jars in load.contents {
       any given in group { given.kind == jars.kind }
     }
+}
+
+// Which jars are counted: those of one kind in one canner or, with no canner, all of that kind,
+// loaded or refused. Each stage of planning has a count, and is proved to pass it on unchanged.
+data Selection { kind: Kind, canner_index: Int? = none }
+
+spec fn Selection.has_canner(self, at: Int) -> Bool { (@canner_index else at) == at }
+
+spec fn count_due(
+  which: Selection,
+  harvest: [Batch],
+  rows: [Row],
+  altitude: Altitude,
+  kitchen: Kitchen,
+) -> Int {
+  harvest.sum(batch => {
+    is_due = if which.canner_index is some(at) {
+      kitchen.must_load_in(at, rows, batch.kind, altitude, batch.pick)
+    } else {
+      true
+    }
+
+    if batch.kind == which.kind and is_due { batch.count } else { 0 }
+  })
+}
+
+spec fn count_tallied(which: Selection, entries: [MapEntry<(Kind, Choice), Count>]) -> Int {
+  entries.sum(entry => {
+    is_selected = match entry.key.1 {
+      :loaded(to) => which.has_canner(to.canner_index)
+      :refused(_) => which.canner_index is none
+    }
+
+    if entry.key.0 == which.kind and is_selected { entry.value } else { 0 }
+  })
+}
+
+spec fn count_refused(which: Selection, refusals: [Refusal]) -> Int {
+  refusals.sum(refusal => if refusal.jars.kind == which.kind and which.canner_index is none {
+    refusal.jars.count
+  } else {
+    0
+  })
+}
+
+spec fn count_grouped(which: Selection, entries: [MapEntry<Destination, List<Jars>>]) -> Int {
+  entries.sum(entry => if which.has_canner(entry.key.canner_index) {
+    count_of(which.kind, entry.value)
+  } else {
+    0
+  })
+}
+
+spec fn count_loaded(which: Selection, loads: [Load]) -> Int {
+  loads.sum(load => if which.has_canner(load.canner_index) {
+    count_of(which.kind, load.contents)
+  } else {
+    0
+  })
 }
