@@ -46,7 +46,7 @@ fn Options.altitude(self) -> Altitude { @altitudes[@altitudes.size - 1] }
 
 type BadInput { message: Text }
 
-fn read_canner(holds: [(Text, Count)]) -> Capacity {
+fn read_holds(holds: [(Text, Count)]) -> Capacity {
   // The canner holds just the sizes that were given, and each with its own count.
   claim if succeeds {
     result.holds.size == holds.size and every given in holds {
@@ -81,7 +81,7 @@ fn read_file<T: Owned>(file: cli.File, parse: fn(Str) -> T fails sheet.Mistake) 
 fn make_plan(options: Options) -> planner.Plan {
   // No mistake is passed over.
   claim if succeeds {
-    read_canner never failed
+    read_holds never failed
       and io.read_text never failed
       and canners_file.read never failed
       and jars_file.read never failed
@@ -115,7 +115,7 @@ fn make_plan(options: Options) -> planner.Plan {
       and match kitchen {
         :single(capacity, method) => options.canners is none
           and method == options.methods.last()
-          and (last read_canner(holds) returned given
+          and (last read_holds(holds) returned given
             and holds == options.holds
             and given == capacity)
         :named(canners) => last canners_file.read returned given and given == canners
@@ -147,7 +147,7 @@ fn make_plan(options: Options) -> planner.Plan {
   kitchen = if options.canners is some(file) {
     Kitchen.named(read_file(file, text => canners_file.read(text)))
   } else {
-    Kitchen.single(read_canner(options.holds), options.methods.last())
+    Kitchen.single(read_holds(options.holds), options.methods.last())
   }
 
   harvest = read_file(options.jars, text => jars_file.read(text, kitchen.names()))
