@@ -106,12 +106,7 @@ fn positions_by_name(canners: [Text]) -> Map<Text, Size> {
   claim every name in canners { result.has(name) }
 
   var positions = Map<Text, Size>()
-  for at, name in canners {
-    invariant every known, position in positions { canners.get(position) == known }
-    invariant every done in canners[..at] { positions.has(done) }
-
-    positions[name] = at
-  }
+  for at, name in canners { positions[name] = at }
 
   positions
 }

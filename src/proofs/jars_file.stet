@@ -6,11 +6,4 @@ proof fn later_lines_only_add(lines: [Line], at: Int) {
   claim if (every line in lines { line.number_in("count") is some(count) and count >= 1 }) {
     total_listed(lines) >= total_listed(lines[..at]) + (lines[at].number_in("count") else 0)
   }
-
-  prove lines == lines[..at] + [lines[at]] + lines[at + 1..]
-  prove if (every line in lines { line.number_in("count") is some(count) and count >= 1 }) {
-    total_listed(lines[at + 1..]) >= 0
-  } by {
-    prove every later in lines[at + 1..] { (later.number_in("count") else 0) >= 0 }
-  }
 }
